@@ -1,0 +1,2 @@
+# Find the Guilty Function
+A terminal game that teaches debugging. SPEC.md describes it.
