@@ -1,101 +1,80 @@
-// The checkout program that the student investigates. Its routines call each other only through
-// `Run.call`, which records each call as it happens.
-import ./shop { Line }
+// The checkout's routines: what each is for, and the inputs that it takes.
+import ./shop { Coupon, Line, Order, Zone }
+
+pub type Unit = cents | grams | kilos | units | percent
+
+// A student judges a result by its purpose, so each gives the whole rule. It names another routine
+// wherever it leaves a part to that one.
+pub table Routine | unit: Unit | purpose: Str {
+  checkout        | :cents     | "goods_total, plus sales_tax on the goods alone, plus delivery_fee."
+  goods_total     | :cents     | "basket_total, less member_saving. Then coupon_saving comes off what's left."
+  basket_total    | :cents     | "Adds up line_total for every line."
+  line_total      | :cents     | "Price times quantity, using sale_price or units_to_pay if there's a deal. Then less bulk_saving, which counts free units too."
+  sale_price      | :cents     | "The price, less percent_of it."
+  units_to_pay    | :units     | "Under 3 for 2, every third unit is free."
+  bulk_saving     | :cents     | "10% of the amount for 5 units or more. Otherwise nothing."
+  member_saving   | :cents     | "member_rate of the amount, but at most $8.00."
+  member_rate     | :percent   | "5% from 100 points, and 10% from 500. Below 100, it's 0%."
+  coupon_saving   | :cents     | "The coupon's value, if the amount reaches its minimum spend. Otherwise nothing."
+  sales_tax       | :cents     | "The zone's tax_rate of the amount."
+  tax_rate        | :percent   | "Local 5%, national 8%, overseas 0%."
+  delivery_fee    | :cents     | "postage on parcel_weight, which is free for goods of $75.00 or more. Express always adds express_fee on that postage."
+  parcel_weight   | :grams     | "Adds up line_weight for every line, plus 200 g for the one box."
+  line_weight     | :grams     | "The weight of all the line's units, free or not."
+  postage         | :cents     | "$3.00, plus kilo_rate for each of the billed_kilos after the first."
+  billed_kilos    | :kilos     | "The weight, rounded up to whole kilos."
+  kilo_rate       | :cents     | "Local $0.50, national $1.20, overseas $2.50."
+  express_fee     | :cents     | "50% of the postage, but at least $4.00."
+  percent_of      | :cents     | "That percent of the amount, to the nearest cent. Half a cent goes up."
+  round_cents     | :cents     | "Rounds to the nearest cent. Half a cent goes up."
+}
 
 // A routine, with the inputs that it's called on.
 pub type Request =
+  | checkout(Order)
+  | goods_total(lines: List<Line>, points: Int, coupon: Coupon?)
   | basket_total(List<Line>)
   | line_total(Line)
   | sale_price(price: Int, percent: Int)
   | units_to_pay(quantity: Int)
-  | bulk_discount(amount: Int, quantity: Int)
+  | bulk_saving(amount: Int, quantity: Int)
+  | member_saving(amount: Int, points: Int)
+  | member_rate(points: Int)
+  | coupon_saving(amount: Int, coupon: Coupon)
+  | sales_tax(amount: Int, zone: Zone)
+  | tax_rate(Zone)
+  | delivery_fee(lines: List<Line>, goods: Int, zone: Zone, is_express: Bool)
+  | parcel_weight(List<Line>)
+  | line_weight(Line)
+  | postage(grams: Int, zone: Zone)
+  | billed_kilos(grams: Int)
+  | kilo_rate(Zone)
+  | express_fee(postage: Int)
   | percent_of(amount: Int, percent: Int)
   | round_cents(hundredths: Int)
 
-pub type Routine =
-  | basket_total
-  | line_total
-  | sale_price
-  | units_to_pay
-  | bulk_discount
-  | percent_of
-  | round_cents
-
 pub fn Request.routine(self) -> Routine {
   match self {
+    :checkout(_) => :checkout
+    :goods_total(_, _, _) => :goods_total
     :basket_total(_) => :basket_total
     :line_total(_) => :line_total
     :sale_price(_, _) => :sale_price
     :units_to_pay(_) => :units_to_pay
-    :bulk_discount(_, _) => :bulk_discount
+    :bulk_saving(_, _) => :bulk_saving
+    :member_saving(_, _) => :member_saving
+    :member_rate(_) => :member_rate
+    :coupon_saving(_, _) => :coupon_saving
+    :sales_tax(_, _) => :sales_tax
+    :tax_rate(_) => :tax_rate
+    :delivery_fee(_, _, _, _) => :delivery_fee
+    :parcel_weight(_) => :parcel_weight
+    :line_weight(_) => :line_weight
+    :postage(_, _) => :postage
+    :billed_kilos(_) => :billed_kilos
+    :kilo_rate(_) => :kilo_rate
+    :express_fee(_) => :express_fee
     :percent_of(_, _) => :percent_of
     :round_cents(_) => :round_cents
   }
 }
-
-// One call in a run. `parent` is the position of the call that made it.
-pub data Record { request: Request, result: Int, parent: Size? }
-
-type Run { records: List<Record> = [], current: Size? = none }
-
-// Runs a routine, and returns that call and every call under it, in the order they began.
-pub fn record(request: Request) -> List<Record> {
-  var run = Run {}
-  _ = run.call(request)
-  run.records
-}
-
-fn Run.call(edit self, request: Request) -> Int {
-  (at, parent) = (@records.size, @current)
-  @records.push(Record { request, result: 0, parent })
-  @current = at
-  value = @perform(request)
-  @current = parent
-  @records[at].result = value
-  value
-}
-
-fn Run.perform(edit self, request: Request) -> Int {
-  match request {
-    :basket_total(lines) => @basket_total(lines)
-    :line_total(line) => @line_total(line)
-    :sale_price(price, percent) => @sale_price(price, percent)
-    :units_to_pay(quantity) => units_to_pay(quantity)
-    :bulk_discount(amount, quantity) => @bulk_discount(amount, quantity)
-    :percent_of(amount, percent) => @percent_of(amount, percent)
-    :round_cents(hundredths) => round_cents(hundredths)
-  }
-}
-
-fn Run.basket_total(edit self, lines: [Line]) -> Int {
-  var total = 0
-  for line in lines { total += @call(:line_total(line)) }
-  total
-}
-
-fn Run.line_total(edit self, line: Line) -> Int {
-  (price, units) = match line.deal {
-    :full_price => (line.price, line.quantity)
-    :percent_off(percent) => (@call(:sale_price(line.price, percent)), line.quantity)
-    :three_for_two => (line.price, @call(:units_to_pay(line.quantity)))
-  }
-
-  amount = price * units
-  amount - @call(:bulk_discount(amount, line.quantity))
-}
-
-fn Run.sale_price(edit self, price: Int, percent: Int) -> Int {
-  price - @call(:percent_of(price, percent))
-}
-
-fn units_to_pay(quantity: Int) -> Int { quantity - quantity / 3 }
-
-fn Run.bulk_discount(edit self, amount: Int, quantity: Int) -> Int {
-  if quantity >= 5 { @call(:percent_of(amount, 10)) } else { 0 }
-}
-
-fn Run.percent_of(edit self, amount: Int, percent: Int) -> Int {
-  @call(:round_cents(amount * percent))
-}
-
-fn round_cents(hundredths: Int) -> Int { (hundredths + 50) / 100 }

@@ -5,6 +5,12 @@ pub type Deal = full_price | percent_off(Int) | three_for_two
 
 pub data Line { item: Text, quantity: Int, price: Int, grams: Int, deal: Deal = :full_price }
 
+pub data Coupon { value: Int, minimum: Int }
+
+pub type Zone = local | national | overseas
+
+pub data Order { lines: List<Line>, points: Int, coupon: Coupon?, zone: Zone, is_express: Bool }
+
 // The prices and weights are round, so that a student can check the sums by hand.
 table Product | price: Int | grams: Int {
   soap        | 250        | 100
@@ -30,11 +36,29 @@ const deals: List<Deal> = [
   :percent_off(30),
 ]
 
+const point_balances = [0, 40, 100, 250, 480, 500, 900]
+
+const coupons: List<Coupon?> = [
+  none,
+  Coupon { value: 500, minimum: 4000 },
+  Coupon { value: 1000, minimum: 6000 },
+]
+
 fn pick<T: Copy>(edit rng: Rng, choices: [T]) -> T {
   rng.choice(choices) else panic("there's always something to choose from")
 }
 
-pub fn random_lines(edit rng: Rng) -> List<Line> {
+pub fn random_order(edit rng: Rng) -> Order {
+  Order {
+    lines: random_lines(edit rng),
+    points: pick(edit rng, point_balances),
+    coupon: pick(edit rng, coupons),
+    zone: pick(edit rng, Zone.all),
+    is_express: rng.chance(0.5),
+  }
+}
+
+fn random_lines(edit rng: Rng) -> List<Line> {
   count = Size(rng.between(3, 4))
   rng.sample(Product.all, count).map(product => Line {
     item: product.name,

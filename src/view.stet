@@ -1,7 +1,7 @@
 // What the screen shows, and what each key does.
 import extra/term_ui as ui
 import ./app { App }
-import ./routines { Record }
+import ./checkout { Record }
 
 // This runs again after every key, so it changes the state only inside a handler.
 pub fn show(edit app: App) {

@@ -5,5 +5,5 @@ test "the screen shows the tree of calls" {
   session.send_keys("\x1b[B")
   frame = session.render((edit provider) => with ui.View = edit provider { show(edit app) })
   expect frame.text().contains("basket_total") and frame.text().contains("└ line_total")
-  expect ui.highlighted_text(frame).trim() == "├ line_total"
+  expect ui.highlighted_text(frame).trim() == "├ goods_total"
 }
