@@ -1,11 +1,6 @@
 // The state of the interface, and what the student can do to it.
-import random
-import ./checkout { Record }
-import ./shop
+import ./cases { Case, CaseNumber }
 
-pub data App { calls: List<Record>, selected: Size = 0 }
+pub data App { number: CaseNumber, case: Case, selected: Size = 0 }
 
-pub fn App.new() -> App {
-  var rng = random.new(1)
-  App { calls: checkout.record(:checkout(shop.random_order(edit rng))) }
-}
+pub fn App.new(number: CaseNumber) -> App { App { number, case: Case.numbered(number) } }

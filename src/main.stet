@@ -7,10 +7,15 @@ import screen_io { ScreenIo }
 import terminal
 import extra/term_ui as ui
 import ./app { App }
+import ./cases { CaseNumber }
 import ./view
 
 // Find the function that made a shop's checkout go wrong.
-data Options is cli.Cli {}
+data Options {
+  case: CaseNumber?,  // start at this case, from 1 to 9999, and not at a random one
+}
+
+Options is cli.Cli { case as "-c --case NUMBER" }
 
 // How long the program has to finish after a signal such as SIGTERM.
 const time_to_stop = 5s
@@ -29,8 +34,8 @@ fn run_on_screen(edit app: App) -> ui.Ending {
 }
 
 fn main() -> u8 {
-  _ = cli.read<Options>("guilty") catch e { return cli.report(e) }
-  var app = App.new()
+  options = cli.read<Options>("guilty") catch e { return cli.report(e) }
+  var app = App.new(options.case else (1 + Random.below(cases.case_count)))
   ending = run_on_screen(edit app) catch e {
     return io.report(1, "guilty: can't use the terminal: {e}")
   }

@@ -1,13 +1,13 @@
 // What the screen shows, and what each key does.
 import extra/term_ui as ui
 import ./app { App }
-import ./checkout { Record }
+import ./tree { Call }
 
 // This runs again after every key, so it changes the state only inside a handler.
 pub fn show(edit app: App) {
-  ui.panel("Calls", () => {
-    app.selected = ui.list("calls", app.calls.size, app.selected, at => {
-      ui.label("{branches(app.calls, at)}{app.calls[at].request.routine().name}")
+  ui.panel("Case {app.number}", () => {
+    app.selected = ui.list("calls", app.case.calls.size, app.selected, at => {
+      ui.label("{branches(app.case.calls, at)}{app.case.calls[at].request.routine().name}")
     })
   })
 
@@ -16,7 +16,7 @@ pub fn show(edit app: App) {
 }
 
 // Returns the lines that join a call's row to the rest of the tree.
-fn branches(calls: [Record], at: Size) -> Text {
+fn branches(calls: [Call], at: Size) -> Text {
   var drawn = "", child = at
   while calls[child].parent is some(parent) {
     has_later_sibling = calls[child + 1..].any(call => call.parent == parent)

@@ -1,0 +1,50 @@
+import ./model
+import ./routines { Routine }
+import ./shop { Line }
+
+fn order_of(quantity: Int) -> Order {
+  lines: List<Line> = [Line { item: "pen", quantity, price: 125, grams: 50 }]
+  Order { lines, points: 0, coupon: none, zone: :local, is_express: false }
+}
+
+test "an order is a case only if the fault changes its total" {
+  expect Case.of(order_of(4), :bulk_needs_six) is none
+  expect Case.of(order_of(5), :bulk_needs_six) is not none
+  expect Case.of(order_of(6), :bulk_needs_six) is none
+}
+
+test "a wrong call that never reaches the total doesn't make a case" {
+  // Postage is free for goods of $75.00, so it doesn't matter that it's miscounted.
+  order = order_of(80)
+  expect checkout.record(:checkout(order), :first_kilo_twice)
+    .any(call => { call.result != model.right_result(call.request) })
+  expect Case.of(order, :first_kilo_twice) is none
+}
+
+test "every case has a wrong total, and holds what the routines really return" {
+  set_time_limit(120s)
+  for number in 1..=case_count {
+    case = Case.numbered(number)
+    expect case.calls[0].request is :checkout(_)
+    expect case.calls[0].result != model.right_result(case.calls[0].request)
+
+    for at, call in case.calls {
+      expect call.right_result == model.right_result(call.request) and call.result >= 0
+
+      // Run by itself, the call makes the same calls and returns the same result.
+      rerun = checkout.record(call.request, case.fault)
+      expect rerun[0].result == call.result
+      expect rerun.filter(made => made.parent == 0).map(made => made.request)
+        == case.calls.filter(made => made.parent == at).map(made => made.request)
+    }
+  }
+}
+
+test "every routine is the faulty one in some of the first cases" {
+  swapped = Set.of(List.filled_by(200, at => Case.numbered(at + 1).fault.routine))
+  expect swapped == Set.of(Routine.all)
+}
+
+test "a number always gives the same case" {
+  expect Case.numbered(7) == Case.numbered(7) and Case.numbered(7) != Case.numbered(8)
+}
