@@ -16,3 +16,12 @@ fn is_tree(calls: [Call]) -> Bool {
     if calls[at].parent is some(parent) { parent < at } else { at == root }
   }
 }
+
+pub fn positions(calls: [Call], is_wanted: fn(Call) -> Bool) -> List<Size> {
+  var found = List<Size>()
+  for at, call in calls {
+    if is_wanted(call) { found.push(at) }
+  }
+
+  found
+}

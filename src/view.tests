@@ -1,9 +1,79 @@
 // A Session runs the view with no terminal.
+import extra/tui { Frame }
+import ./cases { Case }
 
-test "the screen shows the tree of calls" {
-  var app = App.new(1), session = ui.Session.new((80, 24))
-  session.send_keys("\x1b[B")
-  frame = session.render((edit provider) => with ui.View = edit provider { show(edit app) })
-  expect frame.text().contains("basket_total") and frame.text().contains("└ line_total")
-  expect ui.highlighted_text(frame).trim() == "├ goods_total"
+const up = "\x1b[A"
+const down = "\x1b[B"
+const right = "\x1b[C"
+const left = "\x1b[D"
+
+fn press(edit app: App, keys: Str, size: (Int, Int) = (80, 24)) -> Frame {
+  var session = ui.Session.new(size)
+  session.send_keys(keys)
+  session.render((edit provider) => with ui.View = edit provider { show(edit app) })
+}
+
+// Returns the words in one box or across the screen, without borders or line breaks.
+fn words(frame: Frame, columns: (Int, Int) = (0, 80)) -> Text {
+  var text = ""
+  for line in frame.text().lines() {
+    for column, char in line.char_list() {
+      is_shown = columns.0 <= column < columns.1 and char is not '─'..='╿'
+      text.push_char(if is_shown { char } else { ' ' })
+    }
+
+    text.push(' ')
+  }
+
+  text.words().list().join(" ")
+}
+
+fn call_pane_words(frame: Frame) -> Text { words(frame, (36, 80)) }
+
+test "a case begins with the wrong total, the open checkout and the tree" {
+  var app = App.new(3)
+  frame = press(edit app, "")
+  expect words(frame).starts_with("Case 3 The checkout charged $79.15, not $79.65. Openings: 0")
+  expect words(frame, (0, 36)).contains("checkout $79.15 goods_total basket_total line_total")
+  expect frame.text().contains("│ │ │ └ bulk_saving")
+  expect call_pane_words(frame).contains("Result $79.15 should be $79.65")
+}
+
+test "a call shows nothing until it's opened" {
+  var app = App.new(3)
+  closed = press(edit app, "{down}{down}")
+  expect words(closed).contains("Closed.") and not words(closed).contains("70.33")
+  expect not words(closed).contains("jam")
+
+  opened = press(edit app, "\r")
+  expect call_pane_words(opened)
+    .contains("Purpose Adds up line_total for every line. Inputs 2 × jam")
+  expect call_pane_words(opened).contains("Result $70.33 Calls it made line_total closed")
+  expect call_pane_words(press(edit app, up + " ")).contains("Calls it made basket_total $70.33")
+}
+
+test "opening a call again, or the checkout, costs nothing" {
+  var app = App.new(3)
+  expect words(press(edit app, "\r{down}\r\r{down}\r{up}\r")).contains("Openings: 2")
+}
+
+test "Right goes down to a call, and Left goes up to its caller" {
+  var app = App.new(3)
+  expect ui.highlighted_text(press(edit app, right.repeat(9))).contains("round_cents")
+  expect ui.highlighted_text(press(edit app, down + left)).contains("line_total")
+  expect ui.highlighted_text(press(edit app, left.repeat(9))).contains("checkout")
+}
+
+test "an open call fits on a standard screen, with the values that the run gave it" {
+  number = each(1..=30)
+  var app = App.new(number)
+  for at, call in Case.numbered(number).calls {
+    app.selected = at
+    routine = call.request.routine()
+    inputs = wording.inputs(call.request).join(" ").words().list().join(" ")
+    value = wording.value(call.result, routine.unit)
+    shown = call_pane_words(press(edit app, "\r"))
+    expect shown.contains("Purpose {routine.purpose} Inputs {inputs} Result {value} ")
+    expect shown.count(" closed") == app.work.calls_made_by(at).size
+  }
 }

@@ -1,0 +1,50 @@
+// The selected call: its purpose, its inputs, its result and the calls it made.
+part of view
+
+fn call_pane(work: Investigation, at: Size) {
+  ui.panel(work.routine(at).name, width: :fill, padding: (1, 0), () => {
+    // The name makes each call's text start at the top.
+    ui.component("call {at}", () => ui.scroll("details", () => call_details(work, at)))
+  })
+}
+
+fn call_details(work: Investigation, at: Size) {
+  sight = work.look(at) else return ui.text("Closed. Press Enter to open it.", style: faint)
+  routine = work.routine(at)
+  section("Purpose", () => ui.text(routine.purpose))
+  section("Inputs", () => ui.text(wording.inputs(sight.request).join("\n")))
+
+  var runs: List<Run> = [Run { text: wording.value(sight.result, routine.unit), style: strong }]
+  if sight.right_result is some(right) {
+    runs.push(
+      if right == sight.result {
+        Run { text: "  is right", style: good }
+      } else {
+        Run { text: "  should be {wording.value(right, routine.unit)}", style: bad }
+      }
+    )
+  }
+
+  section("Result", () => ui.styled_text(runs))
+  section("Calls it made", () => calls_made(work, at))
+}
+
+fn section(title: Str, children: fn()) {
+  ui.label(title, style: heading)
+  ui.column(padding: (1, 0), children)
+}
+
+fn calls_made(work: Investigation, at: Size) {
+  made = work.calls_made_by(at)
+  if made.is_empty() { ui.label("none", style: faint) }
+  for child in made {
+    ui.row(() => {
+      ui.label(work.routine(child).name, width: :fixed(15))
+      if shown_result(work, child) is some(text) {
+        ui.label(text)
+      } else {
+        ui.label("closed", style: faint)
+      }
+    })
+  }
+}
