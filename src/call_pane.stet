@@ -27,6 +27,9 @@ fn call_details(work: Investigation, at: Size) {
 
   section("Result", () => ui.styled_text(runs))
   section("Calls it made", () => calls_made(work, at))
+  if work.outcome is some(outcome) and outcome.guilty_calls.has(at) {
+    ui.label("◀ This call is guilty.", style: bad)
+  }
 }
 
 fn section(title: Str, children: fn()) {
@@ -41,7 +44,7 @@ fn calls_made(work: Investigation, at: Size) {
     ui.row(() => {
       ui.label(work.routine(child).name, width: :fixed(15))
       if shown_result(work, child) is some(text) {
-        ui.label(text)
+        ui.label(text, style: result_style(work, child))
       } else {
         ui.label("closed", style: faint)
       }

@@ -1,19 +1,30 @@
 // One student's work on one case. The case is private, so the screen can learn a call's inputs and
 // result only through `look`.
 import ./cases { Case }
+import ./faults { Fault }
 import ./routines { Request, Routine }
 import ./tree { root }
+import ./verdict { Verdict }
 
-// `openings` lists the calls that she has opened, in order.
-pub type Investigation { case: Case, pub readonly openings: List<Size> = [] }
+// `openings` lists the calls that she has opened, in order. There's no `outcome` until she accuses.
+pub type Investigation {
+  case: Case,
+  pub readonly openings: List<Size> = [],
+  pub readonly outcome: Outcome? = none,
+}
   // No call is counted twice. The checkout starts open, and isn't counted at all.
   claim every at in @openings { at != root and @openings.count(other => other == at) == 1 }
+  claim if @outcome is some(reached) {
+    (reached.verdict is :guilty) == verdict.is_guilty(@case.calls, reached.accused)
+  }
+
+pub data Outcome { accused: Size, verdict: Verdict, fault: Fault, guilty_calls: List<Size> }
 
 // What she can see of an open call.
 pub data Sight { request: Request, result: Int, right_result: Int? }
 
 pub fn Investigation.new(take case: Case) -> Investigation {
-  claim result.openings.is_empty()
+  claim result.openings.is_empty() and result.outcome is none
 
   Investigation { case }
 }
@@ -30,22 +41,38 @@ pub fn Investigation.calls_made_by(self, at: Size) -> List<Size> {
 }
 
 pub fn Investigation.look(self, at: Size) -> Sight? {
-  claim (result is not none) == (at == root or @openings.has(at))
+  claim (result is not none) == (at == root or @openings.has(at) or @outcome is not none)
   claim if result is some(sight) {
     sight.request == @case.calls[at].request and sight.result == @case.calls[at].result
   }
 
   if not @is_open(at) { return none }
   call = @case.calls[at]
-  right_result = if at == root { call.right_result } else { none }
+  right_result = if at == root or @outcome is not none { call.right_result } else { none }
   Sight { request: call.request, result: call.result, right_result }
 }
 
-fn Investigation.is_open(self, at: Size) -> Bool { at == root or @openings.has(at) }
+// The accusation opens every call, for free.
+fn Investigation.is_open(self, at: Size) -> Bool {
+  at == root or @openings.has(at) or @outcome is not none
+}
 
 pub fn Investigation.open(edit self, at: Size) {
   require at < @call_count()
   claim @openings == if (old self).look(at) is none { old @openings + [at] } else { old @openings }
 
   if not @is_open(at) { @openings.push(at) }
+}
+
+pub fn Investigation.accuse(edit self, at: Size) {
+  require at < @call_count() and @outcome is none
+  claim @outcome is some(reached) and reached.accused == at
+  claim @openings == old @openings
+
+  @outcome = Outcome {
+    accused: at,
+    verdict: verdict.judge(@case.calls, at),
+    fault: @case.fault,
+    guilty_calls: verdict.guilty_calls(@case.calls),
+  }
 }

@@ -10,9 +10,21 @@ fn tree_pane(edit app: App) {
 fn tree_row(app: App, at: Size) {
   ui.row(() => {
     ui.label(branches(app.work, at), style: faint)
-    ui.label(app.work.routine(at).name, width: :fill)
-    ui.label(shown_result(app.work, at) else "", style: strong)
+    ui.label(row_title(app.work, at), width: :fill)
+    ui.label(shown_result(app.work, at) else "", style: result_style(app.work, at))
   })
+}
+
+fn row_title(work: Investigation, at: Size) -> Text {
+  is_guilty = work.outcome is some(outcome) and outcome.guilty_calls.has(at)
+  "{work.routine(at).name}{if is_guilty { " ◀" } else { "" }}"
+}
+
+// A result is colored only once the right one is known.
+fn result_style(work: Investigation, at: Size) -> Style {
+  sight = work.look(at) else return faint
+  right = sight.right_result else return strong
+  if sight.result == right { good } else { bad }
 }
 
 // Returns none if the call is closed.

@@ -2,11 +2,11 @@
 import extra/term_ui as ui
 import extra/tui { Run, Style }
 import ./app { App }
-import ./investigation { Investigation }
+import ./investigation { Investigation, Outcome }
 import ./tree { root }
 import ./wording
 
-part tree_pane, call_pane
+part tree_pane, call_pane, report
 
 const strong = Style { bold: true }
 const faint = Style { dim: true }
@@ -24,6 +24,11 @@ pub fn show(edit app: App) {
 
   shortcuts(edit app)
   ui.key_help()
+  match app.dialog {
+    none => {}
+    some(:accusation) => accusation_dialog(edit app)
+    some(:report) => report_dialog(edit app)
+  }
 }
 
 fn header(app: App) {
@@ -35,14 +40,26 @@ fn header(app: App) {
 }
 
 fn complaint(work: Investigation) -> Text {
-  sight = work.look(root) else panic("the checkout starts open")
-  due = sight.right_result else panic("the right total is never hidden")
-  "The checkout charged {wording.value(sight.result, :cents)}, not {wording.value(due, :cents)}."
+  (charged, due) = both_results(work, root)
+  "The total came to {wording.value(charged, :cents)}, but should be {wording.value(due, :cents)}."
+}
+
+// Returns a call's result, and the right one.
+fn both_results(work: Investigation, at: Size) -> (Int, Int) {
+  sight = work.look(at) else panic("the call is the checkout, or the case is over")
+  (sight.result, sight.right_result else panic("the call is the checkout, or the case is over"))
 }
 
 fn shortcuts(edit app: App) {
-  if ui.is_pressed(:enter, help: "open") or ui.is_pressed(:char(' ')) {
-    app.work.open(app.selected)
+  if app.work.outcome is none {
+    if ui.is_pressed(:enter, help: "open") or ui.is_pressed(:char(' ')) {
+      app.work.open(app.selected)
+    }
+
+    if ui.is_pressed(:char('a'), help: "accuse") { app.dialog = :accusation }
+  } else {
+    if ui.is_pressed(:char('c'), help: "next case") { app.next_case() }
+    if ui.is_pressed(:char('v'), help: "verdict") { app.dialog = :report }
   }
 
   if ui.is_pressed(:left) { app.go_to_caller() }

@@ -6,6 +6,7 @@ const up = "\x1b[A"
 const down = "\x1b[B"
 const right = "\x1b[C"
 const left = "\x1b[D"
+const escape = "\x1b"
 
 fn press(edit app: App, keys: Str, size: (Int, Int) = (80, 24)) -> Frame {
   var session = ui.Session.new(size)
@@ -33,7 +34,8 @@ fn call_pane_words(frame: Frame) -> Text { words(frame, (36, 80)) }
 test "a case begins with the wrong total, the open checkout and the tree" {
   var app = App.new(3)
   frame = press(edit app, "")
-  expect words(frame).starts_with("Case 3 The checkout charged $79.15, not $79.65. Openings: 0")
+  expect words(frame)
+    .starts_with("Case 3 The total came to $79.15, but should be $79.65. Openings: 0")
   expect words(frame, (0, 36)).contains("checkout $79.15 goods_total basket_total line_total")
   expect frame.text().contains("│ │ │ └ bulk_saving")
   expect call_pane_words(frame).contains("Result $79.15 should be $79.65")
@@ -76,4 +78,54 @@ test "an open call fits on a standard screen, with the values that the run gave 
     expect shown.contains("Purpose {routine.purpose} Inputs {inputs} Result {value} ")
     expect shown.count(" closed") == app.work.calls_made_by(at).size
   }
+}
+
+// In case 3, line_weight leaves out the free mugs. That's row 32, under parcel_weight in row 30.
+fn accuse_in_case_3(edit app: App, row: Size) -> Text {
+  app = App.new(3)
+  words(press(edit app, down.repeat(row) + "ay"), (3, 77))
+}
+
+test "accusing the guilty call wins" {
+  var app = App.new(3)
+  report = accuse_in_case_3(edit app, 32)
+  expect report.contains("You found it. line_weight returned 1750 g instead of 2450 g")
+  expect report.contains("The faulty routine was line_weight. It weighed only the units")
+}
+
+test "a call of the faulty routine is innocent if its result was right" {
+  var app = App.new(3)
+  expect accuse_in_case_3(edit app, 33).contains("innocent. line_weight returned 1750 g, which is")
+}
+
+test "a call that only passed an error on was misled" {
+  var app = App.new(3)
+  report = accuse_in_case_3(edit app, 30)
+  expect report.contains(
+    "misled by one that it made. parcel_weight returned 4900 g instead of 5600 g"
+  )
+  expect report.contains("but line_weight returned 1750 g instead of 2450 g.")
+}
+
+test "an accusation can be called off" {
+  var app = App.new(3)
+  _ = press(edit app, "a" + each(escape, "n"))
+  expect app.work.outcome is none and app.dialog is none
+}
+
+test "after the verdict, every call is open and there's no second accusation" {
+  var app = App.new(3)
+  _ = accuse_in_case_3(edit app, 1)
+  review = press(edit app, escape)
+  expect ui.highlighted_text(review).contains("line_weight ◀")
+  expect call_pane_words(review).contains("1750 g should be 2450 g Calls it made none ◀ This call")
+  expect call_pane_words(press(edit app, "{up}\ray")).contains("Result 800 g is right")
+  expect app.work.outcome?.accused == 1 and app.work.openings.is_empty()
+  expect words(press(edit app, "v")).contains("That call is innocent.")
+}
+
+test "the next case starts fresh, and the first follows the last" {
+  var app = App.new(cases.case_count)
+  _ = press(edit app, "{down}\rayc")
+  expect app == App.new(1)
 }

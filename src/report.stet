@@ -1,0 +1,56 @@
+// Making an accusation, and the report on it.
+part of view
+
+fn accusation_dialog(edit app: App) {
+  ui.dialog("accuse", "Accuse this call of {app.work.routine(app.selected).name}?", gap: 1, () => {
+    ui.text("You're right if it returned a wrong result although all the calls it made were right.")
+    ui.text("You get one accusation for each case.")
+    if ui.is_pressed(:char('y'), help: "accuse") { app.accuse() }
+    if ui.is_pressed(:escape, help: "keep looking") or ui.is_pressed(:char('n')) {
+      app.dialog = none
+    }
+
+    ui.key_help()
+  })
+}
+
+fn report_dialog(edit app: App) {
+  outcome = app.work.outcome else panic("the report follows an accusation")
+  ui.dialog("report", "Verdict", width: :fixed(76), gap: 1, () => {
+    ui.column(() => verdict_text(app.work, outcome))
+    ui.text("The faulty routine was {outcome.fault.routine.name}. It {outcome.fault.story}")
+    if ui.is_pressed(:char('c'), help: "next case") { app.next_case() }
+    if ui.is_pressed(:escape, help: "see the guilty call") { app.review() }
+    if ui.is_pressed(:char('q'), help: "quit") { ui.quit() }
+    ui.key_help()
+  })
+}
+
+fn verdict_text(work: Investigation, outcome: Outcome) {
+  accused = what_it_returned(work, outcome.accused)
+  match outcome.verdict {
+    :guilty => {
+      ui.label("✓ You found it.", style: good)
+      ui.text("{accused}, and no call that it made was wrong.")
+    }
+    :innocent => {
+      ui.label("✗ That call is innocent.", style: bad)
+      ui.text("{accused}, which is right for its inputs.")
+    }
+    :misled(made) => {
+      ui.label("✗ That call was misled by one that it made.", style: bad)
+      ui.text("{accused}, but {what_it_returned(work, made)}.")
+    }
+  }
+}
+
+fn what_it_returned(work: Investigation, at: Size) -> Text {
+  routine = work.routine(at)
+  (actual, right) = both_results(work, at)
+  returned = "{routine.name} returned {wording.value(actual, routine.unit)}"
+  if actual == right {
+    returned
+  } else {
+    "{returned} instead of {wording.value(right, routine.unit)}"
+  }
+}

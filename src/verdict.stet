@@ -1,0 +1,40 @@
+// Decides whether an accusation is right.
+import ./tree { Call }
+
+pub type Verdict =
+  | guilty
+  // It returned the right result.
+  | innocent
+  // It was wrong, but so was the call at this position, which it made.
+  | misled(Size)
+
+// The spec's rule: the call returned a wrong result, although all the calls it made were right.
+pub spec fn is_guilty(calls: [Call], at: Int) -> Bool {
+  0 <= at < calls.size and calls[at].result != calls[at].right_result and every call in calls {
+    if call.parent is some(parent) and parent == at { call.result == call.right_result }
+  }
+}
+
+pub fn judge(calls: [Call], at: Size) -> Verdict {
+  require at < calls.size
+  claim (result is :guilty) == is_guilty(calls, at)
+
+  // The student is never told that a wrong result was right, or that a right one was wrong.
+  claim (result is :innocent) == (calls[at].result == calls[at].right_result)
+  claim if result is :misled(made) {
+    calls[made].parent == at and calls[made].result != calls[made].right_result
+  }
+
+  if not calls[at].is_wrong() { return :innocent }
+  made = calls.find_where(call => call.parent == at and call.is_wrong()) else return :guilty
+  :misled(made)
+}
+
+pub fn guilty_calls(calls: [Call]) -> List<Size> {
+  var found = List<Size>()
+  for at in 0..calls.size {
+    if judge(calls, at) is :guilty { found.push(at) }
+  }
+
+  found
+}
