@@ -2,6 +2,7 @@
 // result only through `look`.
 import ./cases { Case }
 import ./faults { Fault }
+import ./halving { Solution }
 import ./routines { Request, Routine }
 import ./tree { root }
 import ./verdict { Verdict }
@@ -18,7 +19,13 @@ pub type Investigation {
     (reached.verdict is :guilty) == verdict.is_guilty(@case.calls, reached.accused)
   }
 
-pub data Outcome { accused: Size, verdict: Verdict, fault: Fault, guilty_calls: List<Size> }
+pub data Outcome {
+  accused: Size,
+  verdict: Verdict,
+  fault: Fault,
+  guilty_calls: List<Size>,
+  halving: Solution,
+}
 
 // What she can see of an open call.
 pub data Sight { request: Request, result: Int, right_result: Int? }
@@ -74,5 +81,6 @@ pub fn Investigation.accuse(edit self, at: Size) {
     verdict: verdict.judge(@case.calls, at),
     fault: @case.fault,
     guilty_calls: verdict.guilty_calls(@case.calls),
+    halving: halving.solve(@case.calls),
   }
 }

@@ -19,6 +19,7 @@ fn report_dialog(edit app: App) {
   ui.dialog("report", "Verdict", width: :fixed(76), gap: 1, () => {
     ui.column(() => verdict_text(app.work, outcome))
     ui.text("The faulty routine was {outcome.fault.routine.name}. It {outcome.fault.story}")
+    comparison(app.work, outcome)
     if ui.is_pressed(:char('c'), help: "next case") { app.next_case() }
     if ui.is_pressed(:escape, help: "see the guilty call") { app.review() }
     if ui.is_pressed(:char('q'), help: "quit") { ui.quit() }
@@ -53,4 +54,39 @@ fn what_it_returned(work: Investigation, at: Size) -> Text {
   } else {
     "{returned} instead of {wording.value(right, routine.unit)}"
   }
+}
+
+fn comparison(work: Investigation, outcome: Outcome) {
+  (hers, halving) = (work.openings.size, outcome.halving.openings.size)
+  ui.column(() => {
+    ui.label(
+      "You opened {hers.with_noun("call", "calls")}, and halving opened {halving}. {remark(outcome.verdict is :guilty, (hers - halving).sign())}",
+      style: strong,
+    )
+    ui.label("It opens the call with nearest to half of the suspects at or under it:", style: faint)
+    var suspects = work.call_count()
+    for opening in outcome.halving.openings {
+      halving_step(work, opening, suspects)
+      suspects = opening.suspects_left
+    }
+  })
+}
+
+table remark(is_solved: Bool, difference: Int) -> Str {
+  false | _  => ""
+  true  | -1 => "You beat it!"
+  true  | 0  => "A tie."
+  true  | _  => "Halving wins this one."
+}
+
+fn halving_step(work: Investigation, opening: Opening, suspects: Int) {
+  (actual, right) = both_results(work, opening.at)
+  routine = work.routine(opening.at)
+  ui.row(gap: 2, padding: (1, 0), () => {
+    ui.label(routine.name, width: :fixed(13))
+    ui.label(wording.value(actual, routine.unit), align: :right, width: :fixed(7))
+    ui.label(if actual == right { "right" } else { "wrong" }, style: result_style(work, opening.at))
+    ui.label("{suspects} → {opening.suspects_left}", align: :right, width: :fixed(7))
+    ui.label("■".repeat(opening.suspects_left), style: Style { color: :cyan }, width: :fill)
+  })
 }

@@ -2,6 +2,7 @@
 import extra/term_ui as ui
 import extra/tui { Run, Style }
 import ./app { App }
+import ./halving { Opening }
 import ./investigation { Investigation, Outcome }
 import ./tree { root }
 import ./wording

@@ -129,3 +129,22 @@ test "the next case starts fresh, and the first follows the last" {
   _ = press(edit app, "{down}\rayc")
   expect app == App.new(1)
 }
+
+test "the report sets her openings beside halving's" {
+  (count, expected) = each(
+    (1, "You opened 1 call, and halving opened 5. You beat it!"),
+    (5, "You opened 5 calls, and halving opened 5. A tie."),
+    (6, "You opened 6 calls, and halving opened 5. Halving wins this one."),
+  )
+  var app = App.new(3)
+  report =
+    words(press(edit app, "{down}\r".repeat(count) + down.repeat(32 - count) + "ay"), (3, 77))
+  expect report.contains(expected)
+  expect report.contains("basket_total $70.33 right 45 → 22")
+  expect report.contains("line_weight 1750 g wrong 4 → 1")
+}
+
+test "a wrong guess doesn't beat halving" {
+  var app = App.new(3)
+  expect accuse_in_case_3(edit app, 0).contains("0 calls, and halving opened 5. It opens")
+}

@@ -1,0 +1,96 @@
+// The halving strategy, which is also known as divide and query. It never misjudges a result, and
+// like the student, it learns whether a call is right only by opening it.
+import ./tree { Tree, root }
+import ./verdict
+
+// What's known so far. There's a guilty call at or under `wrong`, and outside the `right` ones.
+pub data Findings { wrong: Size = root, right: List<Size> = [] }
+
+// The wrong call, and each call that it made and that hasn't been cleared, is always a suspect.
+spec fn is_next_in_line(parents: [Size?], findings: Findings, at: Int) -> Bool {
+  at == findings.wrong
+    or (at > findings.wrong
+      and parents.get(at) is some(some(caller))
+      and caller == findings.wrong
+      and not findings.right.has(at))
+}
+
+// Returns, for each call, the number of suspects at or under it. That's 0 if it's ruled out.
+pub fn suspect_counts(parents: [Size?], findings: Findings) -> List<Int> {
+  claim result.size == parents.size
+  claim every at in 0..parents.size {
+    if is_next_in_line(parents, findings, at) { result[at] > 0 }
+  }
+
+  var counts = List<Int>()
+  for at, parent in parents {
+    invariant counts.size == at and every count in counts { count >= 0 }
+    invariant every done in 0..at {
+      if is_next_in_line(parents, findings, done) { counts[done] > 0 }
+    }
+
+    is_suspect = at == findings.wrong
+      or (parent is some(caller) and counts[caller] > 0 and not findings.right.has(at))
+    counts.push(if is_suspect { 1 } else { 0 })
+  }
+
+  for at in reverse 0..parents.size {
+    invariant counts.size == parents.size and every count in counts { count >= 0 }
+    invariant every other in 0..parents.size {
+      if is_next_in_line(parents, findings, other) { counts[other] > 0 }
+    }
+
+    if at != findings.wrong and parents[at] is some(caller) { counts[caller] += counts[at] }
+  }
+
+  counts
+}
+
+// Returns the call that splits the suspects most evenly, or none if only the wrong call is left.
+// Of two that are as good, it's the earlier.
+fn best_split(parents: [Size?], findings: Findings) -> Size? {
+  claim if result is none {
+    every at in findings.wrong + 1..parents.size { not is_next_in_line(parents, findings, at) }
+  }
+
+  counts = suspect_counts(parents, findings)
+  total = counts[findings.wrong]
+  var best: Size? = none
+  for at in findings.wrong + 1..counts.size {
+    invariant if best is none {
+      every done in findings.wrong + 1..at { counts[done] == 0 }
+    }
+
+    if counts[at] == 0 { continue }
+    if best is some(other) and (total - 2 * counts[other]).abs() <= (total - 2 * counts[at]).abs() {
+      continue
+    }
+
+    best = at
+  }
+
+  best
+}
+
+pub data Opening { at: Size, suspects_left: Int }
+
+pub data Solution { openings: List<Opening>, accused: Size }
+
+pub fn solve(calls: Tree) -> Solution {
+  require calls[root].is_wrong()
+  claim verdict.is_guilty(calls, result.accused)
+
+  parents = calls.map(call => call.parent)
+  var findings = Findings {}, openings = List<Opening>()
+  while best_split(parents, findings) is some(at) {
+    invariant findings.wrong < calls.size and calls[findings.wrong].is_wrong()
+    invariant every cleared in findings.right {
+      cleared < calls.size and not calls[cleared].is_wrong()
+    }
+
+    if calls[at].is_wrong() { findings.wrong = at } else { findings.right.push(at) }
+    openings.push(Opening { at, suspects_left: suspect_counts(parents, findings)[findings.wrong] })
+  }
+
+  Solution { openings, accused: findings.wrong }
+}

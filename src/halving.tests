@@ -1,0 +1,59 @@
+import ./cases { Case }
+import ./tree { Call }
+
+fn call(parent: Size?, is_wrong: Bool) -> Call {
+  Call { request: :units_to_pay(1), result: if is_wrong { 2 } else { 1 }, right_result: 1, parent }
+}
+
+test "a chain of 16 calls takes 4 openings, wherever the fault is" {
+  guilty = each(0..16)
+  solution = solve(List.filled_by(16, at => call(Size.of(at - 1), at <= guilty)))
+  expect solution.accused == guilty
+  expect solution.openings.map(opening => opening.suspects_left) == [8, 4, 2, 1]
+}
+
+test "a guilty checkout is accused only after each call it made is cleared" {
+  solution = solve([call(none, true), call(0, false), call(0, false), call(0, false)])
+  expect solution.accused == 0 and solution.openings.map(opening => opening.at) == [1, 2, 3]
+}
+
+test "a lone call needs no openings" {
+  expect solve([call(none, true)]) == Solution { openings: [], accused: 0 }
+}
+
+fn is_within(calls: [Call], at: Size, top: Size) -> Bool {
+  at == top or (calls[at].parent is some(parent) and is_within(calls, parent, top))
+}
+
+// Plays the strategy slowly, by crossing calls off a list of suspects.
+fn plain_solution(calls: [Call]) -> Solution {
+  var suspects = List.filled_by(calls.size, at => Size(at)), openings = List<Opening>()
+  while suspects.size > 1 {
+    at = suspects[1..].min_by(top => {
+      inside = suspects.count(suspect => is_within(calls, suspect, top))
+      max(inside, suspects.size - inside)
+    }) else panic("there are two suspects")
+
+    was_wrong = calls[at].result != calls[at].right_result
+    suspects.retain(suspect => is_within(calls, suspect, at) == was_wrong)
+    openings.push(Opening { at, suspects_left: suspects.size })
+  }
+
+  Solution { openings, accused: suspects[0] }
+}
+
+test "in every case, it opens the calls that a plain version does" {
+  set_time_limit(120s)
+  for number in 1..=cases.case_count {
+    case = Case.numbered(number)
+    solution = solve(case.calls)
+    expect solution == plain_solution(case.calls)
+    expect case.calls[solution.accused].request.routine() == case.fault.routine
+  }
+}
+
+test "it agrees with the plain version on any tree" (rest: List<(u8, Bool)>) {
+  var calls: List<Call> = [call(none, true)]
+  for (parent, is_wrong) in rest { calls.push(call(Int(parent) % calls.size, is_wrong)) }
+  expect solve(calls) == plain_solution(calls)
+}
