@@ -2,9 +2,18 @@
 import ./cases { Case, CaseNumber }
 import ./investigation { Investigation }
 
-pub type Dialog = accusation | report
+pub type Dialog = accusation | report | search
 
-pub data App { number: CaseNumber, work: Investigation, selected: Size = 0, dialog: Dialog? = none }
+// What she has typed in the search box, and the result that she has chosen.
+pub data Search { text: Text = "", row: Size = 0 }
+
+pub data App {
+  number: CaseNumber,
+  work: Investigation,
+  selected: Size = 0,
+  dialog: Dialog? = none,
+  search: Search = Search {},
+}
 
 pub fn App.new(number: CaseNumber) -> App {
   App { number, work: Investigation.new(Case.numbered(number)) }
@@ -18,6 +27,32 @@ pub fn App.go_to_first_call_made(edit self) {
   if @work.calls_made_by(@selected).first() is some(made) { @selected = made }
 }
 
+// Returns every call of the selected call's function, and which of those it is.
+pub fn App.uses(self) -> (List<Size>, Size) {
+  calls = @work.uses_of(@work.routine(@selected))
+  place = calls.find(@selected) else panic("a call is a use of its own function")
+  (calls, place)
+}
+
+// Goes forward or back through the uses of the selected function, and around at the ends.
+pub fn App.step_through_uses(edit self, step: Int) {
+  (calls, place) = @uses()
+  @selected = calls[(place + step).floor_mod(calls.size)]
+}
+
+pub fn App.start_search(edit self) {
+  @search = Search { row: @uses().1 }
+  @dialog = :search
+}
+
+// With nothing typed, it finds the uses of the selected function.
+pub fn App.search_results(self) -> List<Size> {
+  name = @search.text.trim().lower_ascii().replace(" ", "_")
+  if name.is_empty() { @uses().0 } else { @work.calls_named(name) }
+}
+
+pub fn App.go_to(edit self, at: Size) { (@selected, @dialog) = (at, none) }
+
 pub fn App.accuse(edit self) {
   @work.accuse(@selected)
   @dialog = :report
@@ -26,8 +61,7 @@ pub fn App.accuse(edit self) {
 // Closes the report, and goes to the call that she convicted, or else to the first guilty one.
 pub fn App.review(edit self) {
   outcome = @work.outcome else panic("the report follows an accusation")
-  @selected = if outcome.verdict is :guilty { outcome.accused } else { outcome.guilty_calls[0] }
-  @dialog = none
+  @go_to(if outcome.verdict is :guilty { outcome.accused } else { outcome.guilty_calls[0] })
 }
 
 pub fn App.next_case(edit self) { self = App.new(@number % cases.case_count + 1) }

@@ -1,8 +1,12 @@
 // The selected call: its purpose, its inputs, its result and the calls it made.
 part of view
 
-fn call_pane(work: Investigation, at: Size) {
-  ui.panel(work.routine(at).name, width: :fill, padding: (1, 0), () => {
+fn call_pane(app: App) {
+  (work, at) = (app.work, app.selected)
+  (calls, place) = app.uses()
+  name = work.routine(at).name
+  title = if calls.size == 1 { "{name}" } else { "{name} · use {place + 1} of {calls.size}" }
+  ui.panel(title, width: :fill, padding: (1, 0), () => {
     // The name makes each call's text start at the top.
     ui.component("call {at}", () => ui.scroll("details", () => call_details(work, at)))
   })

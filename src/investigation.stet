@@ -47,6 +47,14 @@ pub fn Investigation.calls_made_by(self, at: Size) -> List<Size> {
   tree.positions(@case.calls, call => call.parent == at)
 }
 
+pub fn Investigation.uses_of(self, routine: Routine) -> List<Size> {
+  tree.positions(@case.calls, call => call.request.routine() == routine)
+}
+
+pub fn Investigation.calls_named(self, part_of_name: Str) -> List<Size> {
+  tree.positions(@case.calls, call => call.request.routine().name.contains(part_of_name))
+}
+
 pub fn Investigation.look(self, at: Size) -> Sight? {
   claim (result is not none) == (at == root or @openings.has(at) or @outcome is not none)
   claim if result is some(sight) {

@@ -8,9 +8,14 @@ fn tree_pane(edit app: App) {
 }
 
 fn tree_row(app: App, at: Size) {
+  is_other_use = at != app.selected and app.work.routine(at) == app.work.routine(app.selected)
   ui.row(() => {
     ui.label(branches(app.work, at), style: faint)
-    ui.label(row_title(app.work, at), width: :fill)
+    ui.label(
+      row_title(app.work, at),
+      style: if is_other_use { same_function } else { Style {} },
+      width: :fill,
+    )
     ui.label(shown_result(app.work, at) else "", style: result_style(app.work, at))
   })
 }

@@ -7,11 +7,12 @@ import ./investigation { Investigation, Outcome }
 import ./tree { root }
 import ./wording
 
-part tree_pane, call_pane, report
+part tree_pane, call_pane, search_dialog, report
 
 const strong = Style { bold: true }
 const faint = Style { dim: true }
 const heading = Style { color: :cyan, bold: true }
+const same_function = Style { color: :yellow }
 const good = Style { color: :green, bold: true }
 const bad = Style { color: :red, bold: true }
 
@@ -20,7 +21,7 @@ pub fn show(edit app: App) {
   header(app)
   ui.row(height: :fill, () => {
     tree_pane(edit app)
-    call_pane(app.work, app.selected)
+    call_pane(app)
   })
 
   shortcuts(edit app)
@@ -28,6 +29,7 @@ pub fn show(edit app: App) {
   match app.dialog {
     none => {}
     some(:accusation) => accusation_dialog(edit app)
+    some(:search) => search_dialog(edit app)
     some(:report) => report_dialog(edit app)
   }
 }
@@ -63,6 +65,9 @@ fn shortcuts(edit app: App) {
     if ui.is_pressed(:char('v'), help: "verdict") { app.dialog = :report }
   }
 
+  if ui.is_pressed(:char('/'), help: "search") { app.start_search() }
+  if ui.is_pressed(:char('n')) { app.step_through_uses(1) }
+  if ui.is_pressed(:char('N')) { app.step_through_uses(-1) }
   if ui.is_pressed(:left) { app.go_to_caller() }
   if ui.is_pressed(:right) { app.go_to_first_call_made() }
   if ui.is_pressed(:char('q'), help: "quit") { ui.quit() }

@@ -148,3 +148,39 @@ test "a wrong guess doesn't beat halving" {
   var app = App.new(3)
   expect accuse_in_case_3(edit app, 0).contains("0 calls, and halving opened 5. It opens")
 }
+
+test "n and N go round the uses of the selected function, and open none" {
+  var app = App.new(3)
+  expect words(press(edit app, down.repeat(3) + "n")).contains("line_total · use 2 of 4")
+  expect app.selected == 8
+  _ = press(edit app, "nnn")
+  expect app.selected == 3
+  _ = press(edit app, "N")
+  expect app.selected == 20 and app.work.openings.is_empty()
+}
+
+test "a search lists the selected function's uses, with values only for the open ones" {
+  var app = App.new(3)
+  found = words(press(edit app, down.repeat(5) + "\r/"), (3, 77))
+  expect found.contains("percent_of in sale_price $0.94 amount $3.75, percent 25")
+  expect found.contains("percent_of in sales_tax closed") and found.count("percent_of in") == 8
+  expect found.count(" closed") == 7
+
+  _ = press(edit app, "{down}\r")
+  expect app.selected == 11 and app.dialog is none and app.work.openings == [5]
+}
+
+test "a search takes part of any name, and its letters aren't shortcuts" {
+  var app = App.new(3)
+  _ = press(edit app, "/Tax ra\r")
+  expect app.selected == 42 and app.dialog is none
+  _ = press(edit app, "/kilo{down}\r")
+  expect app.selected == 37
+}
+
+test "a search that finds nothing says so, and goes nowhere" {
+  var app = App.new(3)
+  expect words(press(edit app, "/qé\r")).contains("No call in this case has that name.")
+  _ = press(edit app, escape)
+  expect app.selected == 0 and app.dialog is none
+}
