@@ -1,6 +1,7 @@
 // The state of the interface, and what the student can do to it.
 import ./cases { Case, CaseNumber }
 import ./investigation { Investigation }
+import ./marks { Mark, Marks }
 
 pub type Dialog = accusation | report | search
 
@@ -10,6 +11,7 @@ pub data Search { text: Text = "", row: Size = 0 }
 pub data App {
   number: CaseNumber,
   work: Investigation,
+  marks: Marks = Marks.new(),
   selected: Size = 0,
   dialog: Dialog? = none,
   search: Search = Search {},
@@ -25,6 +27,20 @@ pub fn App.go_to_caller(edit self) {
 
 pub fn App.go_to_first_call_made(edit self) {
   if @work.calls_made_by(@selected).first() is some(made) { @selected = made }
+}
+
+// She can't judge a result that she hasn't seen.
+pub fn App.mark(edit self, mark: Mark) {
+  if @work.look(@selected) is not none { @marks.toggle(@selected, mark) }
+}
+
+// How many calls could still be guilty if her marks are true.
+pub data Suspects { total: Int, at_or_under: List<Int> }
+
+pub fn App.suspects(self) -> Suspects {
+  findings = @marks.findings()
+  counts = @work.suspect_counts(findings)
+  Suspects { total: counts[findings.wrong], at_or_under: counts }
 }
 
 // Returns every call of the selected call's function, and which of those it is.

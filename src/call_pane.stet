@@ -2,18 +2,33 @@
 part of view
 
 fn call_pane(app: App) {
-  (work, at) = (app.work, app.selected)
   (calls, place) = app.uses()
-  name = work.routine(at).name
+  name = app.work.routine(app.selected).name
   title = if calls.size == 1 { "{name}" } else { "{name} · use {place + 1} of {calls.size}" }
   ui.panel(title, width: :fill, padding: (1, 0), () => {
     // The name makes each call's text start at the top.
-    ui.component("call {at}", () => ui.scroll("details", () => call_details(work, at)))
+    ui.component("call {app.selected}", () => ui.scroll("details", () => {
+      if app.work.look(app.selected) is some(sight) {
+        open_call(app.work, app.selected, sight)
+      } else {
+        closed_call(app.suspects(), app.selected)
+      }
+    }))
   })
 }
 
-fn call_details(work: Investigation, at: Size) {
-  sight = work.look(at) else return ui.text("Closed. Press Enter to open it.", style: faint)
+fn closed_call(suspects: Suspects, at: Size) {
+  ui.text("Closed. Press Enter to open it.")
+  ui.label("")
+  count = suspects.at_or_under[at]
+  if count == 0 { return ui.text("Your marks rule it out.", style: faint) }
+  ui.text(
+    "If its result is wrong, that leaves {count.with_noun("suspect", "suspects")}. If it's right, that leaves {suspects.total - count}.",
+    style: faint,
+  )
+}
+
+fn open_call(work: Investigation, at: Size, sight: Sight) {
   routine = work.routine(at)
   section("Purpose", () => ui.text(routine.purpose))
   section("Inputs", () => ui.text(wording.inputs(sight.request).join("\n")))

@@ -2,7 +2,7 @@
 // result only through `look`.
 import ./cases { Case }
 import ./faults { Fault }
-import ./halving { Solution }
+import ./halving { Findings, Solution }
 import ./routines { Request, Routine }
 import ./tree { root }
 import ./verdict { Verdict }
@@ -53,6 +53,10 @@ pub fn Investigation.uses_of(self, routine: Routine) -> List<Size> {
 
 pub fn Investigation.calls_named(self, part_of_name: Str) -> List<Size> {
   tree.positions(@case.calls, call => call.request.routine().name.contains(part_of_name))
+}
+
+pub fn Investigation.suspect_counts(self, findings: Findings) -> List<Int> {
+  halving.suspect_counts(@case.calls.map(call => call.parent), findings)
 }
 
 pub fn Investigation.look(self, at: Size) -> Sight? {

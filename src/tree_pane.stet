@@ -2,22 +2,42 @@
 part of view
 
 fn tree_pane(edit app: App) {
-  ui.panel("Calls", width: :percent(46), () => {
-    app.selected = ui.list("calls", app.work.call_count(), app.selected, at => tree_row(app, at))
+  suspects = app.suspects()
+  title = if app.work.outcome is none {
+    "Calls · {suspects.total.with_noun("suspect", "suspects")}"
+  } else {
+    "Calls · ◀ is guilty"
+  }
+
+  ui.panel(title, width: :percent(46), () => {
+    app.selected =
+      ui.list("calls", app.work.call_count(), app.selected, at => { tree_row(app, suspects, at) })
   })
 }
 
-fn tree_row(app: App, at: Size) {
-  is_other_use = at != app.selected and app.work.routine(at) == app.work.routine(app.selected)
+// A closed call shows its number of suspects where an open one shows its result.
+fn tree_row(app: App, suspects: Suspects, at: Size) {
+  count = suspects.at_or_under[at]
   ui.row(() => {
     ui.label(branches(app.work, at), style: faint)
-    ui.label(
-      row_title(app.work, at),
-      style: if is_other_use { same_function } else { Style {} },
-      width: :fill,
-    )
-    ui.label(shown_result(app.work, at) else "", style: result_style(app.work, at))
+    ui.label(row_title(app.work, at), style: title_style(app, at, count == 0), width: :fill)
+    if shown_result(app.work, at) is some(text) {
+      ui.label(text, style: result_style(app.work, at))
+    } else if count > 0 {
+      ui.label("({count})", style: faint)
+    }
+
+    mark = app.marks.get(at)
+    ui.label(" {mark?.symbol else " "}", style: if mark == :right { good } else { bad })
   })
+}
+
+fn title_style(app: App, at: Size, is_ruled_out: Bool) -> Style {
+  is_other_use = at != app.selected and app.work.routine(at) == app.work.routine(app.selected)
+  Style {
+    color: if is_other_use { :yellow } else { :usual },
+    dim: is_ruled_out and app.work.outcome is none,
+  }
 }
 
 fn row_title(work: Investigation, at: Size) -> Text {

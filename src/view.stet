@@ -1,9 +1,9 @@
 // What the screen shows, and what each key does.
 import extra/term_ui as ui
 import extra/tui { Run, Style }
-import ./app { App }
+import ./app { App, Suspects }
 import ./halving { Opening }
-import ./investigation { Investigation, Outcome }
+import ./investigation { Investigation, Outcome, Sight }
 import ./tree { root }
 import ./wording
 
@@ -12,7 +12,6 @@ part tree_pane, call_pane, search_dialog, report
 const strong = Style { bold: true }
 const faint = Style { dim: true }
 const heading = Style { color: :cyan, bold: true }
-const same_function = Style { color: :yellow }
 const good = Style { color: :green, bold: true }
 const bad = Style { color: :red, bold: true }
 
@@ -59,6 +58,8 @@ fn shortcuts(edit app: App) {
       app.work.open(app.selected)
     }
 
+    if ui.is_pressed(:char('r'), help: "right") { app.mark(:right) }
+    if ui.is_pressed(:char('w'), help: "wrong") { app.mark(:wrong) }
     if ui.is_pressed(:char('a'), help: "accuse") { app.dialog = :accusation }
   } else {
     if ui.is_pressed(:char('c'), help: "next case") { app.next_case() }

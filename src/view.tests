@@ -36,7 +36,7 @@ test "a case begins with the wrong total, the open checkout and the tree" {
   frame = press(edit app, "")
   expect words(frame)
     .starts_with("Case 3 The total came to $79.15, but should be $79.65. Openings: 0")
-  expect words(frame, (0, 36)).contains("checkout $79.15 goods_total basket_total line_total")
+  expect words(frame, (0, 36)).contains("checkout $79.15 ✗ goods_total (28) basket_total (23)")
   expect frame.text().contains("│ │ │ └ bulk_saving")
   expect call_pane_words(frame).contains("Result $79.15 should be $79.65")
 }
@@ -183,4 +183,26 @@ test "a search that finds nothing says so, and goes nowhere" {
   expect words(press(edit app, "/qé\r")).contains("No call in this case has that name.")
   _ = press(edit app, escape)
   expect app.selected == 0 and app.dialog is none
+}
+
+test "marks narrow the suspects, and can be taken back" {
+  var app = App.new(3)
+  expect words(press(edit app, down)).contains("Calls · 45 suspects")
+  expect call_pane_words(press(edit app, ""))
+    .contains("leaves 28 suspects. If it's right, that leaves 17.")
+  cleared = words(press(edit app, "\rr{down}"))
+  expect cleared.contains("17 suspects") and cleared.contains("goods_total $66.81 ✓")
+  expect cleared.contains("Your marks rule it out.")
+  expect words(press(edit app, "/parcel\r\rw")).contains("Calls · 5 suspects")
+  expect words(press(edit app, "w")).contains("Calls · 17 suspects")
+}
+
+test "a closed call can't be marked" {
+  var app = App.new(3)
+  expect words(press(edit app, down + each("r", "w"))).contains("45 suspects")
+}
+
+test "a mistaken mark doesn't change the verdict" {
+  var app = App.new(3)
+  expect words(press(edit app, down.repeat(32) + "\rray")).contains("You found it.")
 }
