@@ -3,7 +3,7 @@ import ./cases { Case, CaseNumber }
 import ./investigation { Investigation }
 import ./marks { Mark, Marks }
 
-pub type Dialog = accusation | report | search
+pub type Dialog = accusation | report | search | rule_book | help
 
 // What she has typed in the search box, and the result that she has chosen.
 pub data Search { text: Text = "", row: Size = 0 }

@@ -1,4 +1,4 @@
-// guilty
+// guilty [CASE]
 //
 // Find the Guilty Function, a game that teaches debugging.
 import cli
@@ -15,7 +15,7 @@ data Options {
   case: CaseNumber?,  // start at this case, from 1 to 9999, and not at a random one
 }
 
-Options is cli.Cli { case as "-c --case NUMBER" }
+Options is cli.Cli { case as "CASE" }
 
 // How long the program has to finish after a signal such as SIGTERM.
 const time_to_stop = 5s
@@ -36,6 +36,7 @@ fn run_on_screen(edit app: App) -> ui.Ending {
 fn main() -> u8 {
   options = cli.read<Options>("guilty") catch e { return cli.report(e) }
   var app = App.new(options.case else (1 + Random.below(cases.case_count)))
+  app.dialog = :help
   ending = run_on_screen(edit app) catch e {
     return io.report(1, "guilty: can't use the terminal: {e}")
   }

@@ -13,6 +13,7 @@ with Env = FakeEnv.new(),
 test "q quits, and the terminal is put back" {
   // If the q were lost, the program would rightly keep running.
   run_as_written()
+  Stdin.after(1s, "\r")
   Stdin.after(2s, "q")
   expect main() == 0 and Terminal.mode is :normal
   expect Stdout.out.contains("basket_total")
@@ -36,14 +37,14 @@ test "it says so if there's no terminal" {
   expect main() == 1 and Log.lines.any(line => line.contains("can't use the terminal"))
 }
 
-test "--case chooses the case" {
+test "a number on the command line chooses the case" {
   run_as_written()
-  Env.arguments = ["--case", "9999"]
+  Env.arguments = ["9999"]
   Stdin.after(1s, "q")
   expect main() == 0 and Stdout.out.contains("Case 9999")
 }
 
 test "a case that doesn't exist is refused" {
-  Env.arguments = ["--case", each("0", "10000", "x")]
+  Env.arguments = [each("0", "10000", "x")]
   expect main() == 2 and Stdout.out.is_empty()
 }

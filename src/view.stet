@@ -4,10 +4,11 @@ import extra/tui { Run, Style }
 import ./app { App, Suspects }
 import ./halving { Opening }
 import ./investigation { Investigation, Outcome, Sight }
+import ./routines { Routine }
 import ./tree { root }
 import ./wording
 
-part tree_pane, call_pane, search_dialog, report
+part tree_pane, call_pane, search_dialog, report, guides
 
 const strong = Style { bold: true }
 const faint = Style { dim: true }
@@ -29,6 +30,8 @@ pub fn show(edit app: App) {
     none => {}
     some(:accusation) => accusation_dialog(edit app)
     some(:search) => search_dialog(edit app)
+    some(:rule_book) => rule_book_dialog(edit app)
+    some(:help) => help_dialog(edit app)
     some(:report) => report_dialog(edit app)
   }
 }
@@ -71,5 +74,7 @@ fn shortcuts(edit app: App) {
   if ui.is_pressed(:char('N')) { app.step_through_uses(-1) }
   if ui.is_pressed(:left) { app.go_to_caller() }
   if ui.is_pressed(:right) { app.go_to_first_call_made() }
+  if ui.is_pressed(:char('b'), help: "rules") { app.dialog = :rule_book }
+  if ui.is_pressed(:char('?'), help: "help") { app.dialog = :help }
   if ui.is_pressed(:char('q'), help: "quit") { ui.quit() }
 }

@@ -206,3 +206,20 @@ test "a mistaken mark doesn't change the verdict" {
   var app = App.new(3)
   expect words(press(edit app, down.repeat(32) + "\rray")).contains("You found it.")
 }
+
+test "the rule book has every purpose, and costs no openings" {
+  var app = App.new(3)
+  book = words(press(edit app, "b", (80, 60)), (3, 77))
+  for routine in Routine.all { expect book.contains("{routine.name} {routine.purpose}") }
+  expect words(press(edit app, down.repeat(30))).contains("round_cents Rounds to")
+  _ = press(edit app, escape)
+  expect app == App.new(3)
+}
+
+test "the help fits on a standard screen" {
+  var app = App.new(3)
+  page = words(press(edit app, "?"), (3, 77))
+  expect page.contains("One routine in") and page.contains("accuse the call enter play")
+  _ = press(edit app, "\r")
+  expect app == App.new(3)
+}

@@ -1,6 +1,6 @@
 // Types into the built program, PROGRAM, on a terminal of its own, and checks what it draws.
 //
-// Keep this to starting, a key or two and quitting. Test whole screens with a ui.Session.
+// It plays one case to the end. Whole screens are tested in src/view.tests.
 import exec
 import net
 import settings
@@ -25,11 +25,18 @@ fn main() {
     input_permit: exec.any_input(),
   }
 
-  // To pass arguments, write "{program} ARG" in place of `program`.
-  :started(child) = exec.start(program, options) else panic("it didn't start")
+  :started(child) = exec.start("{program} 3", options) else panic("it didn't start")
   terminal = Exec.stream(child, :input) else panic("it has no terminal")
   var screen = tui.Pane.new(80, 24, 0)
-  wait_for(terminal, edit screen, "basket_total")
+  wait_for(terminal, edit screen, "Find the Guilty Function")
+
+  // Close the help, and open the first call.
+  terminal.add("\r\x1b[B\r".bytes)
+  wait_for(terminal, edit screen, "Openings: 1")
+
+  // Find the second line_weight, and accuse it.
+  terminal.add("/line_w\x1b[B\ray".bytes)
+  wait_for(terminal, edit screen, "You opened 1 call, and halving opened 5. You beat it!")
   terminal.add("q".bytes)
 
   // Read to the end, since it can't end while the terminal's buffer is full.

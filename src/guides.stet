@@ -1,0 +1,46 @@
+// The pages that a student can read for free.
+part of view
+
+const key_guide = [
+  ("↑ ↓", "move through the calls"),
+  ("← →", "go up to the caller, or down to the first call made"),
+  ("enter", "open the call, which counts as one opening"),
+  ("r w", "mark its result right or wrong, to narrow the suspects"),
+  ("b", "read the rule book, which has every routine's purpose"),
+  ("/ n N", "search for a function, or go to its next or previous use"),
+  ("a", "accuse the call"),
+]
+
+fn help_dialog(edit app: App) {
+  ui.dialog("help", "Find the Guilty Function", width: :fixed(76), gap: 1, () => {
+    ui.text(
+      "One routine in this shop's checkout has been swapped for a faulty version. Find a guilty call: one that returned a wrong result, although all the calls it made were right."
+    )
+    ui.text(
+      "Open a call, and check its result against its own inputs, even if those look wrong. Use as few openings as you can. A number such as (12) counts the suspects at or under a call, so try to halve them each time."
+    )
+    ui.column(() => for (keys, meaning) in key_guide { guide_row(keys, 5, meaning) })
+    if ui.is_pressed(:enter, help: "play") or ui.is_pressed(:escape) { app.dialog = none }
+    if ui.is_pressed(:char('q'), help: "quit") { ui.quit() }
+    ui.key_help()
+  })
+}
+
+// A call near the top can't be judged without the purposes of the routines under it.
+fn rule_book_dialog(edit app: App) {
+  ui.dialog("rules", "Rule book", width: :fixed(76), height: :percent(90), () => {
+    ui.scroll("routines", () => {
+      for routine in Routine.all { guide_row(routine.name, 13, routine.purpose) }
+    })
+
+    if ui.is_pressed(:escape) or ui.is_pressed(:char('b')) { app.dialog = none }
+    ui.label("↑↓ scroll  escape close", style: faint)
+  })
+}
+
+fn guide_row(term: Str, term_width: Size, meaning: Str) {
+  ui.row(gap: 2, () => {
+    ui.label(term, style: heading, width: :fixed(term_width))
+    ui.text(meaning, width: :fill)
+  })
+}
