@@ -46,6 +46,8 @@ fn open_call(work: Investigation, at: Size, sight: Sight) {
 
   section("Result", () => ui.styled_text(runs))
   section("Calls it made", () => calls_made(work, at))
+  if sight.right_result is none { ui.label("Check it: r right  w wrong  h hint", style: faint) }
+
   if work.outcome is some(outcome) and outcome.guilty_calls.has(at) {
     ui.label("◀ This call is guilty.", style: bad)
   }

@@ -6,6 +6,7 @@ const key_guide = [
   ("← →", "go up to the caller, or down to the first call made"),
   ("enter", "open the call, which counts as one opening"),
   ("r w", "mark its result right or wrong, to narrow the suspects"),
+  ("h", "take a hint, which shows the right result of an open call"),
   ("b", "read the rule book, which has every routine's purpose"),
   ("/ n N", "search for a function, or go to its next or previous use"),
   ("a", "accuse the call"),

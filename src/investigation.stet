@@ -7,10 +7,12 @@ import ./routines { Request, Routine }
 import ./tree { root }
 import ./verdict { Verdict }
 
-// `openings` lists the calls that she has opened, in order. There's no `outcome` until she accuses.
+// `openings` lists the calls that she has opened, in order, and `hints` those whose right results
+// she has asked for. There's no `outcome` until she accuses.
 pub type Investigation {
   case: Case,
   pub readonly openings: List<Size> = [],
+  pub readonly hints: List<Size> = [],
   pub readonly outcome: Outcome? = none,
 }
   // No call is counted twice. The checkout starts open, and isn't counted at all.
@@ -65,15 +67,30 @@ pub fn Investigation.look(self, at: Size) -> Sight? {
     sight.request == @case.calls[at].request and sight.result == @case.calls[at].result
   }
 
+  claim if result is some(sight) and sight.right_result is some(right) {
+    right == @case.calls[at].right_result and (at == root or @hints.has(at) or @outcome is not none)
+  }
+
   if not @is_open(at) { return none }
   call = @case.calls[at]
-  right_result = if at == root or @outcome is not none { call.right_result } else { none }
+  right_result = if @is_answered(at) { call.right_result } else { none }
   Sight { request: call.request, result: call.result, right_result }
 }
 
 // The accusation opens every call, for free.
 fn Investigation.is_open(self, at: Size) -> Bool {
   at == root or @openings.has(at) or @outcome is not none
+}
+
+fn Investigation.is_answered(self, at: Size) -> Bool {
+  at == root or @hints.has(at) or @outcome is not none
+}
+
+// Reveals the right result of a call that's open.
+pub fn Investigation.take_hint(edit self, at: Size) {
+  claim @openings == old @openings
+
+  if @is_open(at) and not @is_answered(at) { @hints.push(at) }
 }
 
 pub fn Investigation.open(edit self, at: Size) {

@@ -58,12 +58,16 @@ fn what_it_returned(work: Investigation, at: Size) -> Text {
 
 fn comparison(work: Investigation, outcome: Outcome) {
   (hers, halving) = (work.openings.size, outcome.halving.openings.size)
+  hints = if work.hints.is_empty() {
+    ""
+  } else {
+    " with {work.hints.size.with_noun("hint", "hints")}"
+  }
+
+  score = "You opened {hers.with_noun("call", "calls")}{hints}, and halving opened {halving}."
   ui.column(() => {
-    ui.label(
-      "You opened {hers.with_noun("call", "calls")}, and halving opened {halving}. {remark(outcome.verdict is :guilty, (hers - halving).sign())}",
-      style: strong,
-    )
-    ui.label("It opens the call with nearest to half of the suspects at or under it:", style: faint)
+    ui.text("{score} {remark(outcome.verdict is :guilty, (hers - halving).sign())}", style: strong)
+    ui.text("It opens the call with nearest to half of the suspects at or under it:", style: faint)
     var suspects = work.call_count()
     for opening in outcome.halving.openings {
       halving_step(work, opening, suspects)

@@ -63,6 +63,7 @@ fn shortcuts(edit app: App) {
 
     if ui.is_pressed(:char('r'), help: "right") { app.mark(:right) }
     if ui.is_pressed(:char('w'), help: "wrong") { app.mark(:wrong) }
+    if ui.is_pressed(:char('h')) { app.work.take_hint(app.selected) }
     if ui.is_pressed(:char('a'), help: "accuse") { app.dialog = :accusation }
   } else {
     if ui.is_pressed(:char('c'), help: "next case") { app.next_case() }

@@ -223,3 +223,11 @@ test "the help fits on a standard screen" {
   _ = press(edit app, "\r")
   expect app == App.new(3)
 }
+
+test "a hint shows an open call's right result, and the report owns up to it" {
+  var app = App.new(3)
+  expect words(press(edit app, "h/parcel\rh")).contains("Closed.") and app.work.hints.is_empty()
+  expect call_pane_words(press(edit app, "\r")).contains("Result 4900 g Calls it made")
+  expect call_pane_words(press(edit app, "hh")).contains("Result 4900 g should be 5600 g")
+  expect words(press(edit app, "ay")).contains("You opened 1 call with 1 hint, and halving")
+}
