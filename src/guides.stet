@@ -9,6 +9,7 @@ const key_guide = [
   ("h", "take a hint, which shows the right result of an open call"),
   ("b", "read the rule book, which has every routine's purpose"),
   ("/ n N", "search for a function, or go to its next or previous use"),
+  ("tab", "switch panes, to scroll a call on a small screen"),
   ("a", "accuse the call"),
 ]
 

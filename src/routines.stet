@@ -12,11 +12,11 @@ pub table Routine | unit: Unit | purpose: Str {
   line_total      | :cents     | "Price times quantity, using sale_price or units_to_pay if there's a deal. Then less bulk_saving, which counts free units too."
   sale_price      | :cents     | "The price, less percent_of it."
   units_to_pay    | :units     | "Under 3 for 2, every third unit is free."
-  bulk_saving     | :cents     | "10% of the amount for 5 units or more. Otherwise nothing."
-  member_saving   | :cents     | "member_rate of the amount, but at most $8.00."
+  bulk_saving     | :cents     | "For 5 units or more, 10 percent_of the amount. Otherwise nothing."
+  member_saving   | :cents     | "percent_of the amount at the member_rate, but at most $8.00."
   member_rate     | :percent   | "5% from 100 points, and 10% from 500. Below 100, it's 0%."
   coupon_saving   | :cents     | "The coupon's value, if the amount reaches its minimum spend. Otherwise nothing."
-  sales_tax       | :cents     | "The zone's tax_rate of the amount."
+  sales_tax       | :cents     | "percent_of the amount at the zone's tax_rate."
   tax_rate        | :percent   | "Local 5%, national 8%, overseas 0%."
   delivery_fee    | :cents     | "postage on parcel_weight, which is free for goods of $75.00 or more. Express always adds express_fee on that postage."
   parcel_weight   | :grams     | "Adds up line_weight for every line, plus 200 g for the one box."
@@ -24,7 +24,7 @@ pub table Routine | unit: Unit | purpose: Str {
   postage         | :cents     | "$3.00, plus kilo_rate for each of the billed_kilos after the first."
   billed_kilos    | :kilos     | "The weight, rounded up to whole kilos."
   kilo_rate       | :cents     | "Local $0.50, national $1.20, overseas $2.50."
-  express_fee     | :cents     | "50% of the postage, but at least $4.00."
+  express_fee     | :cents     | "50 percent_of the postage, but at least $4.00."
   percent_of      | :cents     | "That percent of the amount, to the nearest cent. Half a cent goes up."
   round_cents     | :cents     | "Rounds to the nearest cent. Half a cent goes up."
 }

@@ -59,7 +59,7 @@ fn describe_line(line: Line) -> Text {
 
   price = money(line.price).pad_start(6)
   weight = value(line.grams, :grams).pad_start(5)
-  "{line.quantity} × {line.item.pad_end(6)} {price} {weight}{deal}"
+  "{line.quantity} × {line.item.pad_end(6)} {price} {weight} each{deal}"
 }
 
 fn describe_points(points: Int) -> Text { "{points} member points" }

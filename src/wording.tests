@@ -6,8 +6,8 @@ expect value(950, :grams) == "950 g" and value(3, :kilos) == "3 kg" and value(8,
 
 const jam = Line { item: "jam", quantity: 5, price: 375, grams: 400, deal: :percent_off(10) }
 const pens = Line { item: "pen", quantity: 3, price: 125, grams: 50, deal: :three_for_two }
-const jam_row = "5 × jam     $3.75 400 g 10% off"
-const pen_row = "3 × pen     $1.25  50 g 3 for 2"
+const jam_row = "5 × jam     $3.75 400 g each 10% off"
+const pen_row = "3 × pen     $1.25  50 g each 3 for 2"
 const voucher = Coupon { value: 500, minimum: 4000 }
 const voucher_row = "coupon $5.00, min. spend $40.00"
 
