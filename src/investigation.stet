@@ -19,6 +19,7 @@ pub type Investigation {
   claim every at in @openings { at != root and @openings.count(other => other == at) == 1 }
   claim if @outcome is some(reached) {
     (reached.verdict is :guilty) == verdict.is_guilty(@case.calls, reached.accused)
+      and verdict.is_guilty(@case.calls, reached.halving.accused)
   }
 
 pub data Outcome {

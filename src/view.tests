@@ -231,3 +231,89 @@ test "a hint shows an open call's right result, and the report owns up to it" {
   expect call_pane_words(press(edit app, "hh")).contains("Result 4900 g should be 5600 g")
   expect words(press(edit app, "ay")).contains("You opened 1 call with 1 hint, and halving")
 }
+
+test "before she opens anything, the only value on any page is the checkout's" {
+  var app = App.new(each(1..=10))
+  for at in 1..app.work.call_count() {
+    app.go_to(at)
+
+    // These are the two totals in the header, and the checkout's row in the tree.
+    page = words(press(edit app, "rwh", (80, 60)))
+    expect page.count("$") == 3
+      and not [" g ", " kg ", "%", " units "].any(unit => page.contains(unit))
+    search = words(press(edit app, "/", (80, 60)))
+    expect search.count("$") == 3 and search.count(" closed") == app.uses().0.size
+  }
+}
+
+const keys_to_try = [
+  up,
+  down,
+  down,
+  down,
+  left,
+  right,
+  "\x1b[6~",
+  "\x1b[F",
+  "\t",
+  escape,
+  "\r",
+  "\r",
+  " ",
+  "r",
+  "w",
+  "h",
+  "n",
+  "N",
+  "/",
+  "b",
+  "?",
+  "a",
+  "y",
+  "v",
+  "c",
+  "e",
+  "é",
+]
+
+test "under any keys and on any screen, the count is the number of calls she has seen" (
+  number: cases.CaseNumber,
+  columns: u8,
+  rows: u8,
+  choices: List<u8>,
+) {
+  var app = App.new(number), session = ui.Session.new((columns, rows))
+  for choice in choices {
+    before = copy app
+    session.send_keys(keys_to_try[Int(choice) % keys_to_try.size])
+    _ = session.render((edit provider) => with ui.View = edit provider { show(edit app) })
+    expect app.selected < app.work.call_count()
+
+    if app.work.outcome is none {
+      seen = List.filled_by(app.work.call_count(), at => app.work.look(at) is not none)
+      expect app.work.openings.size == seen.count(is_seen => is_seen) - 1
+    } else if before.work.outcome is not none {
+      expect app.work == before.work
+    }
+  }
+}
+
+test "a student who halves by the screen's counts ties with halving" {
+  set_time_limit(120s)
+  var app = App.new(each(1..=60))
+  while app.suspects().total > 1 {
+    suspects = app.suspects()
+    candidates = List
+      .filled_by(app.work.call_count(), at => Size(at))
+      .filter(at => 0 < suspects.at_or_under[at] < suspects.total)
+    best = candidates.min_by(at => (suspects.total - 2 * suspects.at_or_under[at]).abs())
+    app.go_to(best else panic("there are two suspects"))
+    is_right = call_pane_words(press(edit app, "\rh")).contains(" is right ")
+    _ = press(edit app, if is_right { "r" } else { "w" })
+  }
+
+  app.go_to(app.marks.findings().wrong)
+  report = words(press(edit app, "ay"), (3, 77))
+  expect report.contains("You found it.") and report.contains("A tie.")
+  expect report.contains("c next case")
+}
