@@ -18,3 +18,17 @@
 5. The comparison is fair: each call that I open counts once, and halving pays for each call that
    it looks at too, and ends at a guilty one.
 6. Nothing gives away a call's inputs or result before I open it.
+
+## Other rules
+- The checkout starts open, with its right total, and is free for both the student and halving.
+- She gets one accusation for each case, and may accuse a call that she hasn't opened. After it,
+  every call shows its right result, and her count is final.
+- Only a right accusation beats halving or ties with it. Hints are reported, but aren't openings.
+- Halving never misjudges a result. It opens the call with nearest to half of the suspects at or
+  under it, or the earlier of two that are as near, until one suspect is left.
+- Searching, marks and the rule book cost nothing. A search goes by any part of a function's name,
+  in either case, and with nothing typed it lists the uses of the selected function.
+- Only an open call can be marked, and the same key rubs the mark out. Marks are taken on trust. If
+  several calls are marked wrong, the suspects are under the last of them in the tree.
+- The next case is the next number, and case 1 follows 9,999. Nothing is saved between runs.
+- It exits with 0 after q, 130 after Ctrl-C, 1 without a terminal and 2 for a bad case number.
