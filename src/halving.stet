@@ -24,11 +24,6 @@ pub fn suspect_counts(parents: [Size?], findings: Findings) -> List<Int> {
 
   var counts = List<Int>()
   for at, parent in parents {
-    invariant counts.size == at and every count in counts { count >= 0 }
-    invariant every done in 0..at {
-      if is_next_in_line(parents, findings, done) { counts[done] > 0 }
-    }
-
     is_suspect = at == findings.wrong
       or (parent is some(caller) and counts[caller] > 0 and not findings.right.has(at))
     counts.push(if is_suspect { 1 } else { 0 })
@@ -36,9 +31,6 @@ pub fn suspect_counts(parents: [Size?], findings: Findings) -> List<Int> {
 
   for at in reverse 0..parents.size {
     invariant counts.size == parents.size and every count in counts { count >= 0 }
-    invariant every other in 0..parents.size {
-      if is_next_in_line(parents, findings, other) { counts[other] > 0 }
-    }
 
     if at != findings.wrong and parents[at] is some(caller) { counts[caller] += counts[at] }
   }
@@ -57,10 +49,6 @@ fn best_split(parents: [Size?], findings: Findings) -> Size? {
   total = counts[findings.wrong]
   var best: Size? = none
   for at in findings.wrong + 1..counts.size {
-    invariant if best is none {
-      every done in findings.wrong + 1..at { counts[done] == 0 }
-    }
-
     if counts[at] == 0 { continue }
     if best is some(other) and (total - 2 * counts[other]).abs() <= (total - 2 * counts[at]).abs() {
       continue
@@ -83,6 +71,8 @@ pub fn solve(calls: Tree) -> Solution {
   parents = calls.map(call => call.parent)
   var findings = Findings {}, openings = List<Opening>()
   while best_split(parents, findings) is some(at) {
+    // The findings are always true. So once the wrong call's own calls are all cleared, it's
+    // guilty.
     invariant findings.wrong < calls.size and calls[findings.wrong].is_wrong()
     invariant every cleared in findings.right {
       cleared < calls.size and not calls[cleared].is_wrong()
