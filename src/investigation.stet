@@ -103,7 +103,9 @@ pub fn Investigation.open(edit self, at: Size) {
 
 pub fn Investigation.accuse(edit self, at: Size) {
   require at < @call_count() and @outcome is none
-  claim @outcome is some(reached) and reached.accused == at
+  claim @outcome is some(reached)
+    and reached.accused == at
+    and reached.verdict == verdict.judge(@case.calls, at)
   claim @openings == old @openings
 
   @outcome = Outcome {

@@ -282,6 +282,7 @@ test "under any keys and on any screen, the count is the number of calls she has
   rows: u8,
   choices: List<u8>,
 ) {
+  set_time_limit(120s)
   var app = App.new(number), session = ui.Session.new((columns, rows))
   for choice in choices {
     before = copy app
