@@ -6,8 +6,9 @@
 - **Can several calls be guilty?** Yes, since the faulty routine may go wrong more than once.
   Accusing any of them is right, even one whose error never reached the total. A call of the faulty
   routine that happened to return the right result is innocent.
-- **How much does a closed call show?** Only its function's name and its place in the tree. If
-  opening a call also showed its calls' results, openings couldn't be compared with halving's.
+- **How much does a closed call show?** Only its function's name and its place in the tree, with
+  the calls under it. If opening a call also showed its calls' results, openings couldn't be
+  compared with halving's.
 
 ## Rules that must always hold
 1. My accusation is right exactly when that call returned a wrong result and all the calls it made
@@ -17,7 +18,11 @@
 4. A guilty call is always a call of the one routine that was swapped.
 5. The comparison is fair: each call that I open counts once, and halving pays for each call that
    it looks at too, and ends at a guilty one.
-6. Nothing gives away a call's inputs or result before I open it.
+6. The tree's names and shape are free to see, though they can tell me something: a `bulk_saving`
+   with no call under it returned $0.00. Until I accuse, all else that I'm shown depends only on
+   what I've done, the inputs and results of the open calls, and the right results of the checkout
+   and of the calls that I took hints for. So nothing else gives away a closed call's inputs or
+   result, whether a call is wrong, or which routine was swapped.
 
 ## Other rules
 - The checkout starts open, with its right total, and is free for both the student and halving.

@@ -1,5 +1,5 @@
 import ./model
-import ./routines { Routine }
+import ./routines { Request, Routine }
 import ./shop { Line }
 
 fn order_of(quantity: Int) -> Order {
@@ -47,4 +47,47 @@ test "every routine is the faulty one in some of the first cases" {
 
 test "a number always gives the same case" {
   expect Case.numbered(7) == Case.numbered(7) and Case.numbered(7) != Case.numbered(8)
+}
+
+// Calls of every routine, on many inputs.
+const spare_requests = requests_by_routine()
+
+fn requests_by_routine() -> Map<Routine, List<Request>> {
+  var found = Map<Routine, List<Request>>(), rng = random.new(1)
+  for _ in 0..20 {
+    for call in checkout.record(:checkout(shop.random_order(edit rng))) {
+      found.get_or_insert(call.request.routine(), []).push(call.request)
+    }
+  }
+
+  found
+}
+
+fn with_other_inputs(request: Request, edit rng: random.Rng) -> Request {
+  others = spare_requests[request.routine()].filter(other => other != request)
+  rng.choice(others) else panic("every routine is called on two inputs or more")
+}
+
+// Returns a made-up case that has the same names and shape, and the same values wherever a student
+// has been shown them. It has another fault, its closed calls have other inputs and results, and
+// each call that she has no hint for is wrong if it was right, and right if it was wrong.
+pub fn disguised(case: Case, openings: [Size], hints: [Size], edit rng: random.Rng) -> Case {
+  var calls: List<Call> = copy case.calls
+  for at, edit call in calls {
+    if at == tree.root or hints.has(at) { continue }
+    error = if call.is_wrong() { 0 } else { 1 + rng.below(500) }
+    if not openings.has(at) {
+      call.request = with_other_inputs(call.request, edit rng)
+      call.result = if call.result > 0 and rng.chance(0.3) {
+        0
+      } else {
+        call.result + 1 + rng.below(9_000)
+      }
+    }
+
+    call.right_result = call.result + error
+  }
+
+  fault = rng.choice(Fault.all.filter(other => other != case.fault)) else panic("there are others")
+  Case { fault, calls }
 }
