@@ -8,22 +8,22 @@ import ./shop { Line }
 
 data Tier { points: Int, percent: Int }
 
-const bulk_units = 5
+pub const bulk_units = 5
 const bulk_percent = 10
 const low_tier = Tier { points: 100, percent: 5 }
 const high_tier = Tier { points: 500, percent: 10 }
-const member_limit = 800
-const free_postage_from = 7500
+pub const member_limit = 800
+pub const free_postage_from = 7500
 const box_grams = 200
 const first_kilo_price = 300
-const express_percent = 50
-const express_minimum = 400
+pub const express_percent = 50
+pub const express_minimum = 400
 
 // These are for local, national and overseas.
 const tax_rates = [5, 8, 0]
-const kilo_rates = [50, 120, 250]
+pub const kilo_rates = [50, 120, 250]
 
-fn dollars(cents: Int) -> Text { "${(F64(cents) / 100.0).to_fixed(2)}" }
+pub fn dollars(cents: Int) -> Text { "${(F64(cents) / 100.0).to_fixed(2)}" }
 
 // Says in words what `right_result` does.
 pub fn purpose(routine: Routine) -> Text {
@@ -102,7 +102,7 @@ pub fn right_result(request: Request) -> Int {
   }
 }
 
-fn share(amount: Int, percent: Int) -> Int {
+pub fn share(amount: Int, percent: Int) -> Int {
   exact = amount * percent
   if exact % 100 < 50 { exact / 100 } else { exact / 100 + 1 }
 }
