@@ -1,6 +1,8 @@
+import crc
 import ./model
 import ./routines { Request, Routine }
 import ./shop { Line }
+import ./wording
 
 fn order_of(quantity: Int) -> Order {
   lines: List<Line> = [Line { item: "pen", quantity, price: 125, grams: 50 }]
@@ -47,6 +49,39 @@ test "every routine is the faulty one in some of the first cases" {
 
 test "a number always gives the same case" {
   expect Case.numbered(7) == Case.numbered(7) and Case.numbered(7) != Case.numbered(8)
+}
+
+// Returns all that makes a case the one it is. It leaves out the wording, which is free to change.
+fn summary(case: Case) -> Text {
+  :checkout(order) = case.calls[tree.root].request else panic("a case begins with the checkout")
+  items = order.lines.map(line => line.item).join(" ")
+  var text = "{case.fault.routine.name}: {items}, {order.zone.name}, {order.is_express}\n"
+  for call in case.calls {
+    digits = wording.inputs(call.request).join("").bytes.filter(byte => byte.is_digit())
+    text.add("{call.request.routine().name} {call.parent else 0} {digits.utf8_lossy()}")
+    text.add(" {call.result} {call.right_result}\n")
+  }
+
+  text
+}
+
+// A class may have several builds of the game, and a teacher's notes go by case numbers. So if this
+// fails, a change has given students other cases under the same numbers. Adding a fault or a
+// product does that, and so does drawing in another order. Replace the checksums only if that's
+// meant.
+test "every number gives the case that it always has" {
+  set_time_limit(120s)
+  var checksums = List<Text>()
+  for (first, last) in [(1, 9), (10, 99), (100, 999), (1_000, case_count)] {
+    var checksum: u32 = 0
+    for number in first..=last {
+      checksum = crc.crc32(checksum, summary(Case.numbered(number)))
+    }
+
+    checksums.push(checksum.hex(8))
+  }
+
+  expect checksums == ["93aa157f", "7ae49a44", "0f386fce", "f635756d"]
 }
 
 // Calls of every routine, on many inputs.
