@@ -4,6 +4,7 @@ import ./checkout
 import ./faults { Fault }
 import ./shop { Order }
 import ./tree { Call, Tree }
+import ./verdict
 
 // There are few enough cases for the tests to try every one.
 pub const case_count = 9_999
@@ -15,9 +16,21 @@ pub type Case { pub readonly fault: Fault, pub readonly calls: Tree }
   claim @calls[tree.root].result != @calls[tree.root].right_result
   // Each call is judged against a healthy run on its own inputs.
   claim every call in @calls { call.right_result == checkout.healthy_result(call.request) }
+  // Every case can be won.
+  claim any at in 0..@calls.size { verdict.is_guilty(@calls, at) }
 
 // Returns none if the fault makes no difference to this order's total.
 pub fn Case.of(order: Order, fault: Fault) -> Case? {
+  // A case holds just the calls that a run with its fault recorded.
+  spec run = checkout.record(:checkout(order), fault)
+  claim if result is some(case) {
+    case.fault == fault and case.calls.size == run.size and every at, call in case.calls {
+      call.request == run[at].request
+        and call.result == run[at].result
+        and call.parent == run[at].parent
+    }
+  }
+
   calls: Tree = checkout.record(:checkout(order), fault).map(record => Call {
     request: record.request,
     result: record.result,
@@ -26,6 +39,7 @@ pub fn Case.of(order: Order, fault: Fault) -> Case? {
   })
 
   if not calls[tree.root].is_wrong() { return none }
+  proof verdict.some_call_is_guilty(calls)
   Case { fault, calls }
 }
 

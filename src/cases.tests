@@ -105,7 +105,8 @@ fn with_other_inputs(request: Request, edit rng: random.Rng) -> Request {
 
 // Returns a made-up case that has the same names and shape, and the same values wherever a student
 // has been shown them. It has another fault, its closed calls have other inputs and results, and
-// each call that she has no hint for is wrong if it was right, and right if it was wrong.
+// each call that she has no hint for is wrong if it was right, and right if it was wrong. No run
+// gives such a case, so it needn't meet Case's claims.
 pub fn disguised(case: Case, openings: [Size], hints: [Size], edit rng: random.Rng) -> Case {
   var calls: List<Call> = copy case.calls
   for at, edit call in calls {

@@ -21,6 +21,20 @@ pub type Investigation {
     (reached.verdict is :guilty) == verdict.is_guilty(@case.calls, reached.accused)
       and verdict.is_guilty(@case.calls, reached.halving.accused)
   }
+  // The verdict names this case's fault, and points out all the guilty calls and no others.
+  claim if @outcome is some(reached) {
+    reached.fault == @case.fault and every at: Size {
+      reached.guilty_calls.has(at) == verdict.is_guilty(@case.calls, at)
+    }
+  }
+  // The case never changes, and an opening or a hint is never taken off her count.
+  claim every method {
+    @case == old @case and @openings.starts_with(old @openings) and @hints.starts_with(old @hints)
+  }
+  // The accusation is final, and so is her count.
+  claim every method {
+    if old @outcome is not none { self == old self }
+  }
 
 pub data Outcome {
   accused: Size,
@@ -34,7 +48,8 @@ pub data Outcome {
 pub data Sight { request: Request, result: Int, right_result: Int? }
 
 pub fn Investigation.new(take case: Case) -> Investigation {
-  claim result.openings.is_empty() and result.outcome is none
+  claim result.case == case and result.outcome is none
+  claim result.openings.is_empty() and result.hints.is_empty()
 
   Investigation { case }
 }
@@ -68,8 +83,12 @@ pub fn Investigation.look(self, at: Size) -> Sight? {
     sight.request == @case.calls[at].request and sight.result == @case.calls[at].result
   }
 
-  claim if result is some(sight) and sight.right_result is some(right) {
-    right == @case.calls[at].right_result and (at == root or @hints.has(at) or @outcome is not none)
+  claim if result is some(sight) {
+    if at == root or @hints.has(at) or @outcome is not none {
+      sight.right_result == @case.calls[at].right_result
+    } else {
+      sight.right_result is none
+    }
   }
 
   if not @is_open(at) { return none }
@@ -89,7 +108,14 @@ fn Investigation.is_answered(self, at: Size) -> Bool {
 
 // Reveals the right result of a call that's open.
 pub fn Investigation.take_hint(edit self, at: Size) {
-  claim @openings == old @openings
+  require at < @call_count()
+  claim @openings == old @openings and @outcome == old @outcome
+  claim @hints
+    == if (old self).look(at) is some(sight) and sight.right_result is none {
+      old @hints + [at]
+    } else {
+      old @hints
+    }
 
   if @is_open(at) and not @is_answered(at) { @hints.push(at) }
 }
@@ -97,6 +123,7 @@ pub fn Investigation.take_hint(edit self, at: Size) {
 pub fn Investigation.open(edit self, at: Size) {
   require at < @call_count()
   claim @openings == if (old self).look(at) is none { old @openings + [at] } else { old @openings }
+  claim @hints == old @hints and @outcome == old @outcome
 
   if not @is_open(at) { @openings.push(at) }
 }
@@ -106,7 +133,8 @@ pub fn Investigation.accuse(edit self, at: Size) {
   claim @outcome is some(reached)
     and reached.accused == at
     and reached.verdict == verdict.judge(@case.calls, at)
-  claim @openings == old @openings
+    and reached.halving == halving.solve(@case.calls)
+  claim @openings == old @openings and @hints == old @hints
 
   @outcome = Outcome {
     accused: at,

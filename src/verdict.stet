@@ -1,5 +1,5 @@
 // Decides whether an accusation is right.
-import ./tree { Call }
+import ./tree { Call, Tree, root }
 
 pub type Verdict =
   | guilty
@@ -31,10 +31,24 @@ pub fn judge(calls: [Call], at: Size) -> Verdict {
 }
 
 pub fn guilty_calls(calls: [Call]) -> List<Size> {
+  claim every at: Size { result.has(at) == is_guilty(calls, at) }
+
   var found = List<Size>()
   for at in 0..calls.size {
+    invariant every other: Size { found.has(other) == (other < at and is_guilty(calls, other)) }
+
     if judge(calls, at) is :guilty { found.push(at) }
   }
 
   found
+}
+
+// A wrong total always has a culprit. The last wrong call is one, since its own calls come after
+// it.
+pub proof fn some_call_is_guilty(calls: Tree) {
+  require calls[root].result != calls[root].right_result
+  claim any at in 0..calls.size { is_guilty(calls, at) }
+
+  last = calls.find_last_where(call => call.result != call.right_result) else root
+  prove is_guilty(calls, last)
 }
