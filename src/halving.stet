@@ -15,6 +15,17 @@ spec fn is_next_in_line(parents: [Size?], findings: Findings, at: Int) -> Bool {
       and not findings.right.has(at))
 }
 
+// A suspect is the wrong call, or one that a suspect made and that hasn't been cleared.
+spec fn counts_only_suspects(parents: [Size?], findings: Findings, counts: [Int]) -> Bool {
+  every at, count in counts {
+    if count > 0 and at != findings.wrong {
+      parents.get(at) is some(some(caller))
+        and (counts.get(caller) else 0) > 0
+        and not findings.right.has(at)
+    }
+  }
+}
+
 // Returns, for each call, the number of suspects at or under it. That's 0 if it's ruled out.
 pub fn suspect_counts(parents: [Size?], findings: Findings) -> List<Int> {
   claim result.size == parents.size
@@ -22,8 +33,12 @@ pub fn suspect_counts(parents: [Size?], findings: Findings) -> List<Int> {
     if is_next_in_line(parents, findings, at) { result[at] > 0 }
   }
 
+  claim counts_only_suspects(parents, findings, result)
+
   var counts = List<Int>()
   for at, parent in parents {
+    invariant counts_only_suspects(parents, findings, counts)
+
     is_suspect = at == findings.wrong
       or (parent is some(caller) and counts[caller] > 0 and not findings.right.has(at))
     counts.push(if is_suspect { 1 } else { 0 })
@@ -31,6 +46,7 @@ pub fn suspect_counts(parents: [Size?], findings: Findings) -> List<Int> {
 
   for at in reverse 0..parents.size {
     invariant counts.size == parents.size and every count in counts { count >= 0 }
+    invariant counts_only_suspects(parents, findings, counts)
 
     if at != findings.wrong and parents[at] is some(caller) { counts[caller] += counts[at] }
   }
@@ -43,6 +59,10 @@ pub fn suspect_counts(parents: [Size?], findings: Findings) -> List<Int> {
 fn best_split(parents: [Size?], findings: Findings) -> Size? {
   claim if result is none {
     every at in findings.wrong + 1..parents.size { not is_next_in_line(parents, findings, at) }
+  }
+
+  claim if result is some(at) {
+    findings.wrong < at < parents.size and not findings.right.has(at)
   }
 
   counts = suspect_counts(parents, findings)
@@ -64,9 +84,25 @@ pub data Opening { at: Size, suspects_left: Int }
 
 pub data Solution { openings: List<Opening>, accused: Size }
 
+spec fn has_opened(openings: [Opening], at: Int) -> Bool {
+  any opening in openings { opening.at == at }
+}
+
 pub fn solve(calls: Tree) -> Solution {
   require calls[root].is_wrong()
   claim verdict.is_guilty(calls, result.accused)
+  claim terminates
+
+  // It gets nothing for free: it has opened the call that it accuses, and each call which that one
+  // made.
+  claim result.accused == root or has_opened(result.openings, result.accused)
+  claim every at, call in calls {
+    if call.parent == result.accused { has_opened(result.openings, at) }
+  }
+
+  // Nor is its count padded, by opening the checkout or any call twice.
+  claim every opening in result.openings { root < opening.at < calls.size }
+  claim result.openings.all_distinct(opening => opening.at)
 
   parents = calls.map(call => call.parent)
   var findings = Findings {}, openings = List<Opening>()
@@ -78,8 +114,19 @@ pub fn solve(calls: Tree) -> Solution {
       cleared < calls.size and not calls[cleared].is_wrong()
     }
 
+    invariant findings.wrong == root or has_opened(openings, findings.wrong)
+    invariant every cleared in findings.right { has_opened(openings, cleared) }
+    invariant every opening in openings {
+      opening.at <= findings.wrong or findings.right.has(opening.at)
+    }
+
+    invariant every opening in openings { root < opening.at < calls.size }
+    invariant openings.all_distinct(opening => opening.at)
+    decreases calls.size - openings.size
+
     if calls[at].is_wrong() { findings.wrong = at } else { findings.right.push(at) }
     openings.push(Opening { at, suspects_left: suspect_counts(parents, findings)[findings.wrong] })
+    proof pigeonhole_in_range(openings, opening => opening.at, 0, calls.size)
   }
 
   Solution { openings, accused: findings.wrong }
