@@ -8,14 +8,14 @@ const right = "\x1b[C"
 const left = "\x1b[D"
 const escape = "\x1b"
 
-fn press(edit app: App, keys: Str, size: (Int, Int) = (80, 24)) -> Frame {
+pub fn press(edit app: App, keys: Str, size: (Int, Int) = (80, 24)) -> Frame {
   var session = ui.Session.new(size)
   session.send_keys(keys)
   session.render((edit provider) => with ui.View = edit provider { show(edit app) })
 }
 
 // Returns the words in one box or across the screen, without borders or line breaks.
-fn words(frame: Frame, columns: (Int, Int) = (0, 80)) -> Text {
+pub fn words(frame: Frame, columns: (Int, Int) = (0, 80)) -> Text {
   var text = ""
   for line in frame.text().lines() {
     for column, char in line.char_list() {
@@ -29,7 +29,7 @@ fn words(frame: Frame, columns: (Int, Int) = (0, 80)) -> Text {
   text.words().list().join(" ")
 }
 
-fn call_pane_words(frame: Frame) -> Text { words(frame, (36, 80)) }
+pub fn call_pane_words(frame: Frame) -> Text { words(frame, (36, 80)) }
 
 test "a case begins with the wrong total, the open checkout and the tree" {
   var app = App.new(3)

@@ -1,0 +1,163 @@
+// The proofs stop at what the screen is handed. These tests read the values and verdicts back off
+// each part of the screen, and compare them with the run and with the plain version.
+import extra/tui { Frame }
+import ./app { App }
+import ./cases { Case, CaseNumber }
+import ./faults { Fault }
+import ./halving
+import ./model
+import ./routines { Routine }
+import ./tree { Call }
+import ./view { call_pane_words, press, words }
+
+// This has room for the largest tree.
+const tall_screen = (80, 60)
+const dialog_columns = (3, 77)
+
+fn first_case_with(fault: Fault) -> CaseNumber {
+  for number in 1..=cases.case_count {
+    if Case.numbered(number).fault == fault { return number }
+  }
+
+  panic("every fault is in some case")
+}
+
+fn name(call: Call) -> Str { call.request.routine().name }
+
+fn amount(call: Call, number: Int) -> Text {
+  match call.request.routine() {
+    :units_to_pay => if number == 1 { "1 unit" } else { "{number} units" }
+    :member_rate | :tax_rate => "{number}%"
+    :parcel_weight | :line_weight => "{number} g"
+    :billed_kilos => "{number} kg"
+    else => model.dollars(number)
+  }
+}
+
+fn returned(call: Call) -> Text { amount(call, call.result) }
+
+fn due(call: Call) -> Text { amount(call, model.right_result(call.request)) }
+
+fn is_wrong(call: Call) -> Bool { call.result != model.right_result(call.request) }
+
+fn made_by(calls: [Call], at: Size) -> List<Call> { calls.filter(call => call.parent == at) }
+
+fn is_guilty(calls: [Call], at: Size) -> Bool {
+  is_wrong(calls[at]) and not made_by(calls, at).any(call => is_wrong(call))
+}
+
+fn depth(calls: [Call], at: Size) -> Int {
+  if calls[at].parent is some(parent) { 1 + depth(calls, parent) } else { 0 }
+}
+
+// Returns a call's row in the tree, with blanks for its branches.
+fn tree_row(frame: Frame, at: Size) -> Text {
+  var row = ""
+  for char in frame.text().lines()[2 + at].char_list()[1..33] {
+    row.push_char(if char is '─'..='╿' { ' ' } else { char })
+  }
+
+  row
+}
+
+fn squeezed(text: Str) -> Text { text.words().list().join(" ") }
+
+fn after_accusing(number: CaseNumber) -> App {
+  var app = App.new(number)
+  _ = press(edit app, "ay\x1b")
+  app
+}
+
+test "each call's row has its depth and its result, and after the verdict, whether it's guilty" {
+  number = first_case_with(each(Fault.all))
+  calls = Case.numbered(number).calls
+  var playing = App.new(number), over = after_accusing(number)
+  for at in 0..calls.size { playing.work.open(at) }
+  over.selected = 0
+  (before, after) = (press(edit playing, "", tall_screen), press(edit over, "", tall_screen))
+  expect words(before).contains("came to {returned(calls[0])}, but should be {due(calls[0])}.")
+
+  for at, call in calls {
+    expect tree_row(before, at).starts_with("  ".repeat(depth(calls, at)) + name(call))
+    expect squeezed(tree_row(before, at)) == "{name(call)} {returned(call)}"
+
+    pointer = if is_guilty(calls, at) { " ◀" } else { "" }
+    expect squeezed(tree_row(after, at)) == "{name(call)}{pointer} {returned(call)}"
+    result = after.runs()[2 + at].first_where(run => run.text.contains(returned(call)))
+    expect result?.style.color == if is_wrong(call) { :red } else { :green }
+  }
+}
+
+test "after the verdict, each call shows its right result and what its own calls returned" {
+  set_time_limit(120s)
+  number = first_case_with(each(Fault.all))
+  calls = Case.numbered(number).calls
+  var app = after_accusing(number)
+  for at, call in calls {
+    app.selected = at
+    check = if is_wrong(call) { "should be {due(call)}" } else { "is right" }
+    made = made_by(calls, at).map(child => "{name(child)} {returned(child)}")
+    list = if made.is_empty() { "none" } else { made.join(" ") }
+    shown = call_pane_words(press(edit app, ""))
+    expect shown.contains("Result {returned(call)} {check} Calls it made {list} ")
+    expect shown.contains("This call is guilty.") == is_guilty(calls, at)
+  }
+}
+
+test "a search finds each use of a function, with its caller and its result" {
+  set_time_limit(120s)
+  number = each(1..=5)
+  calls = Case.numbered(number).calls
+  var app = after_accusing(number)
+  for routine in Routine.all {
+    uses = calls.filter(call => call.request.routine() == routine)
+    app.dialog = none
+    rows = press(edit app, "/{routine.name}").text().lines().map(line => squeezed(line))
+    found = rows.filter(row => row.contains("│ {routine.name} in "))
+    expect found.size == uses.count(call => call.parent is not none)
+    for place, row in found {
+      caller = calls[uses[place].parent else panic("only the checkout has no caller")]
+      expect row.contains("{routine.name} in {name(caller)} {returned(uses[place])} ")
+    }
+  }
+}
+
+fn expected_verdict(calls: [Call], at: Size) -> Text {
+  call = calls[at]
+  said = "{name(call)} returned {returned(call)}"
+  if not is_wrong(call) {
+    return "That call is innocent. {said}, which is right for its inputs."
+  }
+
+  made = made_by(calls, at).first_where(child => is_wrong(child))
+    else return "You found it. {said} instead of {due(call)}, and no call that it made was wrong."
+  blame = "{name(made)} returned {returned(made)} instead of {due(made)}"
+  "That call was misled by one that it made. {said} instead of {due(call)}, but {blame}."
+}
+
+fn expected_halving(case: Case) -> Text {
+  var steps = "", suspects = case.calls.size
+  for opening in halving.solve(case.calls).openings {
+    (call, left) = (case.calls[opening.at], opening.suspects_left)
+    finding = if is_wrong(call) { "wrong" } else { "right" }
+    steps.add("{name(call)} {returned(call)} {finding} {suspects} → {left} {"■".repeat(left)} ")
+    suspects = left
+  }
+
+  steps
+}
+
+test "whichever call she accuses, the whole verdict is true and fits on a standard screen" {
+  set_time_limit(120s)
+  fault = each(Fault.all)
+  number = first_case_with(fault)
+  case = Case.numbered(number)
+  for at in 0..case.calls.size {
+    var app = App.new(number)
+    app.selected = at
+    report = words(press(edit app, "ay"), dialog_columns)
+    expect report.contains(expected_verdict(case.calls, at))
+    expect report.contains("The faulty routine was {fault.routine.name}. It {fault.story}")
+    expect report.contains("under it: {expected_halving(case)}c next case")
+  }
+}
