@@ -9,6 +9,7 @@ import ./model
 import ./routines { Routine }
 import ./tree { Call }
 import ./view { call_pane_words, press, words }
+import ./wording
 
 // This has room for the largest tree.
 const tall_screen = (80, 60)
@@ -104,7 +105,7 @@ test "after the verdict, each call shows its right result and what its own calls
   }
 }
 
-test "a search finds each use of a function, with its caller and its result" {
+test "a search finds each use of a function, with its caller, its result and its inputs" {
   set_time_limit(120s)
   number = each(1..=5)
   calls = Case.numbered(number).calls
@@ -117,7 +118,8 @@ test "a search finds each use of a function, with its caller and its result" {
     expect found.size == uses.count(call => call.parent is not none)
     for place, row in found {
       caller = calls[uses[place].parent else panic("only the checkout has no caller")]
-      expect row.contains("{routine.name} in {name(caller)} {returned(uses[place])} ")
+      first_input = wording.inputs(uses[place].request)[0].words().list().first_items(4).join(" ")
+      expect row.contains("{routine.name} in {name(caller)} {returned(uses[place])} {first_input}")
     }
   }
 }

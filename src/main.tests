@@ -44,6 +44,15 @@ test "a number on the command line chooses the case" {
   expect main() == 0 and Stdout.out.contains("Case 9999")
 }
 
+test "with no number, the case is chosen at random from all of them" {
+  run_as_written()
+  draw = each(0, 9_998)
+  Random.below.answer_next(draw)
+  Stdin.after(1s, "q")
+  expect main() == 0 and Stdout.out.contains("Case {draw + 1}")
+  expect Random.below.calls[0].args.n == 9_999
+}
+
 test "a case that doesn't exist is refused" {
   Env.arguments = [each("0", "10000", "x")]
   expect main() == 2 and Stdout.out.is_empty()

@@ -1,6 +1,7 @@
 // A Session runs the view with no terminal.
 import extra/tui { Frame }
 import ./cases { Case }
+import ./verdict
 
 const up = "\x1b[A"
 const down = "\x1b[B"
@@ -130,6 +131,34 @@ test "the next case starts fresh, and the first follows the last" {
   expect app == App.new(1)
 }
 
+test "the next case is the next number, from the verdict or from the tree" {
+  var app = App.new(3)
+  _ = press(edit app, "ay")
+  _ = press(edit app, each("", escape))
+  _ = press(edit app, "c")
+  expect app == App.new(4)
+}
+
+test "of several guilty calls, any one wins, and it's the one that she's then shown" {
+  number = List
+      .filled_by(200, at => at + 1)
+      .first_where(other => verdict.guilty_calls(Case.numbered(other).calls).size > 1)
+    else panic("a fault often strikes twice")
+  for guilty in verdict.guilty_calls(Case.numbered(number).calls) {
+    var app = App.new(number)
+    expect words(press(edit app, down.repeat(guilty) + "ay")).contains("You found it.")
+    _ = press(edit app, escape)
+    expect app.selected == guilty and app.dialog is none
+  }
+}
+
+test "q quits from the tree, the help and the verdict" {
+  var app = App.new(3), session = ui.Session.new((80, 24))
+  session.send_keys(each("q", "?q", "ayq"))
+  _ = session.render((edit provider) => with ui.View = edit provider { show(edit app) })
+  expect session.has_quit()
+}
+
 test "the report sets her openings beside halving's" {
   (count, expected) = each(
     (1, "You opened 1 call, and halving opened 5. You beat it!"),
@@ -176,6 +205,8 @@ test "a search takes part of any name, and its letters aren't shortcuts" {
   expect app.selected == 42 and app.dialog is none
   _ = press(edit app, "/kilo{down}\r")
   expect app.selected == 37
+  _ = press(edit app, "/ WEIGHT \r")
+  expect app.selected == 30
 }
 
 test "a search that finds nothing says so, and goes nowhere" {
