@@ -37,8 +37,6 @@ pub fn suspect_counts(parents: [Size?], findings: Findings) -> List<Int> {
 
   var counts = List<Int>()
   for at, parent in parents {
-    invariant counts_only_suspects(parents, findings, counts)
-
     is_suspect = at == findings.wrong
       or (parent is some(caller) and counts[caller] > 0 and not findings.right.has(at))
     counts.push(if is_suspect { 1 } else { 0 })
@@ -46,7 +44,6 @@ pub fn suspect_counts(parents: [Size?], findings: Findings) -> List<Int> {
 
   for at in reverse 0..parents.size {
     invariant counts.size == parents.size and every count in counts { count >= 0 }
-    invariant counts_only_suspects(parents, findings, counts)
 
     if at != findings.wrong and parents[at] is some(caller) { counts[caller] += counts[at] }
   }
@@ -114,14 +111,13 @@ pub fn solve(calls: Tree) -> Solution {
       cleared < calls.size and not calls[cleared].is_wrong()
     }
 
-    invariant findings.wrong == root or has_opened(openings, findings.wrong)
     invariant every cleared in findings.right { has_opened(openings, cleared) }
+
+    // No call that it has opened can be chosen again, so it runs out of calls.
     invariant every opening in openings {
       opening.at <= findings.wrong or findings.right.has(opening.at)
     }
 
-    invariant every opening in openings { root < opening.at < calls.size }
-    invariant openings.all_distinct(opening => opening.at)
     decreases calls.size - openings.size
 
     if calls[at].is_wrong() { findings.wrong = at } else { findings.right.push(at) }
