@@ -1,5 +1,6 @@
 // Plays generated games on the screen, and on a plain model of the rules in NOTES.md. After each
 // move, the two have to agree on what she has paid and on what's left to suspect.
+import random
 import ./app { App }
 import ./cases { Case, CaseNumber }
 import ./marks { Mark }
@@ -94,6 +95,17 @@ fn expect_game_agrees(number: CaseNumber, moves: [Move]) {
 test "any game agrees with the plain model" (number: CaseNumber, moves: Moves) {
   set_time_limit(120s)
   expect_game_agrees(number, moves)
+}
+
+// Generated lists are mostly short, and few of their marks meet.
+test "so does a long game" {
+  set_time_limit(120s)
+  number = each(1..=10)
+  var rng = random.new(number)
+  expect_game_agrees(number, List.filled_by(25, _ => {
+    keys: Keys = List.filled_by(4, _ => Key.all[rng.below(Key.all.size)])
+    Move { place: u8(rng.below(256)), keys }
+  }))
 }
 
 // In case 3, parcel_weight in row 30 is under delivery_fee in row 29, and made rows 31 to 34.
