@@ -23,6 +23,9 @@
    what I've done, the inputs and results of the open calls, and the right results of the checkout
    and of the calls that I took hints for. So nothing else gives away a closed call's inputs or
    result, whether a call is wrong, or which routine was swapped.
+7. A purpose says just what its healthy routine does, and the verdict says just what the faulty
+   version did, figures included.
+8. A case number gives me the same case as everyone else, even on another build of the game.
 
 ## Other rules
 - The checkout starts open, with its right total, and is free for both the student and halving.

@@ -30,18 +30,45 @@ Here a result is right if the healthy routines return it for the same inputs.
 - An accusation is judged right exactly when the call was wrong and all the calls it made were
   right. A call is called innocent exactly when it was right, and one that's blamed for misleading
   it really is a wrong call that it made.
-- No case has the right total.
-- The call that halving ends at is guilty.
+- The verdict holds the case's own fault, all of its guilty calls and no others.
+- No case has the right total, and each has a guilty call.
+- The function that makes a case from an order keeps just the inputs and results that the run
+  recorded.
+- Halving never goes on forever, and the call that it ends at is guilty. Its count includes that
+  call, unless it's the checkout, and each call which that one made. It never counts the checkout,
+  or any call twice.
 - Opening a closed call adds one to your count. Opening it again, a hint and the accusation add none.
+- Within a case, no opening or hint is taken off your count, and the accusation and the counts are
+  final once you've accused.
 - The function that gives the screen a call's values gives none for a closed call, and the recorded
-  ones for an open call.
+  ones for an open call. It gives the right result only for the checkout, for a call that you took
+  a hint for, and after the accusation.
+
+The proofs cover calls that return, so they don't rule out a panic. They say nothing about what the
+routines compute or how a run is recorded, and they stop short of the keys and the screen.
+
+The compiler also checks that only the module that makes cases runs the routines directly, so the
+screen can't call them to work a value out.
 
 ## What's only tested
 On every one of the 9,999 cases:
 - Each recorded call returns the same result, and makes the same calls, when it's run by itself.
-- The healthy routines agree with a plain version that was written from their purposes.
-- There's a guilty call, and the guilty ones are just the swapped routine's wrong calls.
-- Halving finishes, and opens the same calls as a plain version of it.
+- The healthy routines agree with a plain version that was written from their purposes, and the
+  swapped one with a plain version that was written from the verdict's account of it. Those versions
+  word each purpose and account from the figures that they compute with, and the game's words have
+  to match. That a sentence means what its plain version does was checked only by reading.
+- The guilty calls are just the swapped routine's wrong calls.
+- Halving opens the same calls as a plain version of it, so it picks the most even split.
+- The number still gives the same fault, order, calls and values, by a saved checksum.
 
-The screen, the keys, searching, marks and the wording of values are tested on some cases, and with
-random keys. That the calls form a tree is checked at run time, as each case is made.
+On some cases:
+- Nothing is given away but the tree's names and shape. The same keys are played on a real case, and
+  on a twin with another fault and other values wherever you haven't looked. Until the accusation,
+  every screen has to be the same in both, down to its colors. This tries each key that the tree's
+  screen listens for at every call of two cases, and random play on random cases and screen sizes.
+- The results and verdicts that are drawn are the run's own, for every call of one case for each
+  fault.
+- The counts of openings, hints and suspects agree with a plain model of the game, in random play.
+- The other keys, searching and the wording of inputs work as described.
+
+That the calls form a tree is checked at run time, as each case is made.
