@@ -81,6 +81,23 @@ test "an open call fits on a standard screen, with the values that the run gave 
   }
 }
 
+// The postage here would be $18.00, but is free. An express_fee on the free postage would be $4.00,
+// which is just the wrong result.
+test "delivery_fee's purpose says which postage the express fee goes by" {
+  var app = App.new(336)
+  shown = call_pane_words(press(edit app, "/delivery\r\rh"))
+  expect shown.contains("goods $81.37 zone overseas, express delivery Result $4.00 should be $9.00")
+  expect shown.contains("express_fee on the full postage, even if that's free")
+}
+
+// Five of these mugs are paid for. A bulk_saving on the price of all seven would leave $34.40.
+test "line_total's purpose says that free units aren't in the amount for bulk_saving" {
+  var app = App.new(3)
+  shown = call_pane_words(press(edit app, "/line_total{down}\r\rh"))
+  expect shown.contains("7 × mug $8.00 350 g each 3 for 2 Result $36.00 is right")
+  expect shown.contains("Free units count in its quantity, but not in its amount.")
+}
+
 // In case 3, line_weight leaves out the free mugs. That's row 32, under parcel_weight in row 30.
 fn accuse_in_case_3(edit app: App, row: Size) -> Text {
   app = App.new(3)
