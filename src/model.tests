@@ -107,8 +107,13 @@ pub fn share(amount: Int, percent: Int) -> Int {
   if exact % 100 < 50 { exact / 100 } else { exact / 100 + 1 }
 }
 
-// Rings the units up one at a time.
 fn line_cost(line: Line) -> Int {
+  cost = cost_of_units(line)
+  cost - right_result(:bulk_saving(cost, line.quantity))
+}
+
+// Rings the units up one at a time.
+pub fn cost_of_units(line: Line) -> Int {
   var cost = 0
   for unit in 1..=line.quantity {
     cost += match line.deal {
@@ -118,5 +123,5 @@ fn line_cost(line: Line) -> Int {
     }
   }
 
-  cost - right_result(:bulk_saving(cost, line.quantity))
+  cost
 }
