@@ -28,10 +28,11 @@ pub fn dollars(cents: Int) -> Text { "${(F64(cents) / 100.0).to_fixed(2)}" }
 // Says in words what `right_result` does.
 pub fn purpose(routine: Routine) -> Text {
   match routine {
-    :checkout => "goods_total, plus sales_tax on the goods alone, plus delivery_fee."
-    :goods_total => "basket_total, less member_saving. Then coupon_saving comes off what's left."
+    :checkout => "goods_total, plus sales_tax on the goods alone, plus delivery_fee on those goods."
+    :goods_total =>
+      "basket_total, less member_saving on that. Then less coupon_saving on what's left."
     :basket_total => "Adds up line_total for every line."
-    :line_total => "Price times quantity, using sale_price or units_to_pay if there's a deal. Then less bulk_saving, which counts free units too."
+    :line_total => "Price times quantity, using sale_price or units_to_pay if there's a deal. Then less bulk_saving on that cost. Free units count in its quantity, but not in its amount."
     :sale_price => "The price, less percent_of it."
     :units_to_pay => "Under 3 for 2, every third unit is free."
     :bulk_saving =>
@@ -43,7 +44,7 @@ pub fn purpose(routine: Routine) -> Text {
       "The coupon's value, if the amount reaches its minimum spend. Otherwise nothing."
     :sales_tax => "percent_of the amount at the zone's tax_rate."
     :tax_rate => "Local {tax_rates[0]}%, national {tax_rates[1]}%, overseas {tax_rates[2]}%."
-    :delivery_fee => "postage on parcel_weight, which is free for goods of {dollars(free_postage_from)} or more. Express always adds express_fee on that postage."
+    :delivery_fee => "postage on parcel_weight, which is free for goods of {dollars(free_postage_from)} or more. Express adds express_fee on the full postage, even if that's free."
     :parcel_weight => "Adds up line_weight for every line, plus {box_grams} g for the one box."
     :line_weight => "The weight of all the line's units, free or not."
     :postage =>

@@ -4,12 +4,12 @@ import ./shop { Coupon, Line, Order, Zone }
 pub type Unit = cents | grams | kilos | units | percent
 
 // A student judges a result by its purpose, so each gives the whole rule. It names another routine
-// wherever it leaves a part to that one.
+// wherever it leaves a part to that one, and names any amount that it works out and hands to it.
 pub table Routine | unit: Unit | purpose: Str {
-  checkout        | :cents     | "goods_total, plus sales_tax on the goods alone, plus delivery_fee."
-  goods_total     | :cents     | "basket_total, less member_saving. Then coupon_saving comes off what's left."
+  checkout        | :cents     | "goods_total, plus sales_tax on the goods alone, plus delivery_fee on those goods."
+  goods_total     | :cents     | "basket_total, less member_saving on that. Then less coupon_saving on what's left."
   basket_total    | :cents     | "Adds up line_total for every line."
-  line_total      | :cents     | "Price times quantity, using sale_price or units_to_pay if there's a deal. Then less bulk_saving, which counts free units too."
+  line_total      | :cents     | "Price times quantity, using sale_price or units_to_pay if there's a deal. Then less bulk_saving on that cost. Free units count in its quantity, but not in its amount."
   sale_price      | :cents     | "The price, less percent_of it."
   units_to_pay    | :units     | "Under 3 for 2, every third unit is free."
   bulk_saving     | :cents     | "For 5 units or more, 10 percent_of the amount. Otherwise nothing."
@@ -18,7 +18,7 @@ pub table Routine | unit: Unit | purpose: Str {
   coupon_saving   | :cents     | "The coupon's value, if the amount reaches its minimum spend. Otherwise nothing."
   sales_tax       | :cents     | "percent_of the amount at the zone's tax_rate."
   tax_rate        | :percent   | "Local 5%, national 8%, overseas 0%."
-  delivery_fee    | :cents     | "postage on parcel_weight, which is free for goods of $75.00 or more. Express always adds express_fee on that postage."
+  delivery_fee    | :cents     | "postage on parcel_weight, which is free for goods of $75.00 or more. Express adds express_fee on the full postage, even if that's free."
   parcel_weight   | :grams     | "Adds up line_weight for every line, plus 200 g for the one box."
   line_weight     | :grams     | "The weight of all the line's units, free or not."
   postage         | :cents     | "$3.00, plus kilo_rate for each of the billed_kilos after the first."
