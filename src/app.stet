@@ -70,6 +70,10 @@ pub fn App.search_results(self) -> List<Size> {
 pub fn App.go_to(edit self, at: Size) { (@selected, @dialog) = (at, none) }
 
 pub fn App.accuse(edit self) {
+  // The call that's judged is the one that she chose, whatever she has marked.
+  claim @work.outcome is some(reached) and reached.accused == old @selected
+  claim @work.openings == old @work.openings and @work.hints == old @work.hints
+
   @work.accuse(@selected)
   @dialog = :report
 }

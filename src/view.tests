@@ -255,6 +255,15 @@ test "a mistaken mark doesn't change the verdict" {
   expect words(press(edit app, down.repeat(32) + "\rray")).contains("You found it.")
 }
 
+test "the call that's judged is the one that she was asked about, whatever she has marked" {
+  var app = App.new(3)
+  mark = each("r", "w")
+  _ = press(edit app, "/parcel\r\r{mark}{down}{down}\rw{left}")
+  expect words(press(edit app, "a")).contains("Accuse this call of parcel_weight?")
+  expect words(press(edit app, "y"), (3, 77))
+    .contains("misled by one that it made. parcel_weight returned 4900 g")
+}
+
 test "the rule book has every purpose, and costs no openings" {
   var app = App.new(3)
   book = words(press(edit app, "b", (80, 60)), (3, 77))
