@@ -30,6 +30,7 @@ Here a result is right if the healthy routines return it for the same inputs.
 - An accusation is judged right exactly when the call was wrong and all the calls it made were
   right. A call is called innocent exactly when it was right, and one that's blamed for misleading
   it really is a wrong call that it made.
+- The call that's judged is the one that you had selected, whatever you've marked.
 - The verdict holds the case's own fault, all of its guilty calls and no others.
 - No case has the right total, and each has a guilty call.
 - The function that makes a case from an order keeps just the inputs and results that the run
@@ -38,8 +39,8 @@ Here a result is right if the healthy routines return it for the same inputs.
   call, unless it's the checkout, and each call which that one made. It never counts the checkout,
   or any call twice.
 - Opening a closed call adds one to your count. Opening it again, a hint and the accusation add none.
-- Within a case, no opening or hint is taken off your count, and the accusation and the counts are
-  final once you've accused.
+- The record of your work on a case never loses an opening or a hint, and can't change once you've
+  accused. That the game keeps the same record until the next case is only tested.
 - The function that gives the screen a call's values gives none for a closed call, and the recorded
   ones for an open call. It gives the right result only for the checkout, for a call that you took
   a hint for, and after the accusation.
@@ -47,8 +48,9 @@ Here a result is right if the healthy routines return it for the same inputs.
 The proofs cover calls that return, so they don't rule out a panic. They say nothing about what the
 routines compute or how a run is recorded, and they stop short of the keys and the screen.
 
-The compiler also checks that only the module that makes cases runs the routines directly, so the
-screen can't call them to work a value out.
+The compiler also checks that only the module that makes cases runs the routines directly. That
+doesn't stop the screen from making the case again, or opening calls in a copy of your record, so
+it's only tested that the screen keeps a closed call's values secret.
 
 ## What's only tested
 On every one of the 9,999 cases:
@@ -62,6 +64,7 @@ On every one of the 9,999 cases:
 - The number still gives the same fault, order, calls and values, by a saved checksum.
 
 On some cases:
+- Wherever a routine works out a sum or a weight for another, its purpose says which one that is.
 - Nothing is given away but the tree's names and shape. The same keys are played on a real case, and
   on a twin with another fault and other values wherever you haven't looked. Until the accusation,
   every screen has to be the same in both, down to its colors. This tries each key that the tree's

@@ -1,5 +1,5 @@
-// One student's work on one case. The case is private, so the screen can learn a call's inputs and
-// result only through `look`.
+// One student's work on one case. The case is private, and `look` is how the screen reads a call's
+// inputs and result.
 import ./cases { Case }
 import ./faults { Fault }
 import ./halving { Findings, Solution }
