@@ -9,6 +9,19 @@
 - **How much does a closed call show?** Only its function's name and its place in the tree, with
   the calls under it. If opening a call also showed its calls' results, openings couldn't be
   compared with halving's.
+- **Should a case be offered if its tree's shape points at the fault?** Here it is. In 2,135 of the
+  9,999 cases the fault changes which calls are made or their order, as when `basket_total` makes
+  three calls for four lines. A student who notices can beat halving with few openings or none.
+  Leaving those out would give the numbers other cases, against rule 8.
+- **May true marks "rule out" a guilty call?** Here they may. The suspects always include one guilty
+  call, but 960 cases have several. In case 1, marking the first `line_weight` wrong makes the
+  second say "Your marks rule it out", though accusing it wins. It could say "set it aside" instead.
+- **Which guilty call should she be shown after a wrong accusation?** Here it's the first in the
+  tree. In 105 cases that isn't the one which halving found, and in 12, such as case 1415, its error
+  never reached the total. She could be shown halving's instead.
+- **Should a search show a call's inputs in full?** Here each use has one row, and long inputs end
+  in "…" on any screen, which can hide a line's deal. Going to the call shows them all. Wrapping
+  them would show fewer uses at once.
 
 ## Rules that must always hold
 1. My accusation is right exactly when that call returned a wrong result and all the calls it made
@@ -23,8 +36,8 @@
    what I've done, the inputs and results of the open calls, and the right results of the checkout
    and of the calls that I took hints for. So nothing else gives away a closed call's inputs or
    result, whether a call is wrong, or which routine was swapped.
-7. A purpose says just what its healthy routine does, and the verdict says just what the faulty
-   version did, figures included.
+7. A purpose says just what its healthy routine does, down to which amount it hands to another
+   routine. The verdict says just what the faulty version did, figures included.
 8. A case number gives me the same case as everyone else, even on another build of the game.
 
 ## Other rules

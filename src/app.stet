@@ -34,7 +34,7 @@ pub fn App.mark(edit self, mark: Mark) {
   if @work.look(@selected) is not none { @marks.toggle(@selected, mark) }
 }
 
-// How many calls could still be guilty if her marks are true.
+// The calls that are left to search. If her marks are true, at least one of them is guilty.
 pub data Suspects { total: Int, at_or_under: List<Int> }
 
 pub fn App.suspects(self) -> Suspects {
