@@ -21,7 +21,14 @@ fn closed_call(suspects: Suspects, at: Size) {
   ui.text("Closed. Press Enter to open it.")
   ui.label("")
   count = suspects.at_or_under[at]
-  if count == 0 { return ui.text("Your marks rule it out.", style: faint) }
+  if count == 0 {
+    // It may still be guilty, since a case can have several guilty calls.
+    return ui.text(
+      "Your marks set it aside. If they're true, a guilty call is among the suspects that are left.",
+      style: faint,
+    )
+  }
+
   ui.text(
     "If its result is wrong, that leaves {count.with_noun("suspect", "suspects")}. If it's right, that leaves {suspects.total - count}.",
     style: faint,

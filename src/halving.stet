@@ -26,7 +26,7 @@ spec fn counts_only_suspects(parents: [Size?], findings: Findings, counts: [Int]
   }
 }
 
-// Returns, for each call, the number of suspects at or under it. That's 0 if it's ruled out.
+// Returns, for each call, the number of suspects at or under it. That's 0 if it's set aside.
 pub fn suspect_counts(parents: [Size?], findings: Findings) -> List<Int> {
   claim result.size == parents.size
   claim every at in 0..parents.size {

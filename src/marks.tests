@@ -11,7 +11,7 @@ test "a mark can be changed or rubbed out, but not the checkout's" {
   expect marks.get(3) is none and marks.findings() == Findings {}
 }
 
-test "true marks, in any order, never rule out every guilty call" (
+test "true marks, in any order, never set aside every guilty call" (
   number: cases.CaseNumber,
   picks: List<u8>,
 ) {

@@ -5,7 +5,7 @@ import ./app { App }
 import ./cases { Case, CaseNumber }
 import ./marks { Mark }
 import ./tree { Call, root }
-import ./view { call_pane_words, press, words }
+import ./view { call_pane_words, press, set_aside, words }
 
 table Key   | typed: Str {
   open      | "\r"
@@ -76,7 +76,9 @@ fn expect_game_agrees(number: CaseNumber, moves: [Move]) {
     expect Set.of(app.work.openings) == game.opened and Set.of(app.work.hints) == game.hinted
 
     under = suspects.count(suspect => game.path(suspect).has(at))
-    if at != root and not game.opened.has(at) and suspects.has(at) {
+    is_closed = at != root and not game.opened.has(at)
+    expect call_pane_words(frame).contains(set_aside) == (is_closed and not suspects.has(at))
+    if is_closed and suspects.has(at) {
       expect call_pane_words(frame).contains("wrong, that leaves {under} suspect")
       expect call_pane_words(frame).contains("right, that leaves {suspects.size - under}.")
     }

@@ -32,11 +32,11 @@ fn tree_row(app: App, suspects: Suspects, at: Size) {
   })
 }
 
-fn title_style(app: App, at: Size, is_ruled_out: Bool) -> Style {
+fn title_style(app: App, at: Size, is_set_aside: Bool) -> Style {
   is_other_use = at != app.selected and app.work.routine(at) == app.work.routine(app.selected)
   Style {
     color: if is_other_use { :yellow } else { :usual },
-    dim: is_ruled_out and app.work.outcome is none,
+    dim: is_set_aside and app.work.outcome is none,
   }
 }
 

@@ -9,6 +9,9 @@ const right = "\x1b[C"
 const left = "\x1b[D"
 const escape = "\x1b"
 
+pub const set_aside =
+  "Your marks set it aside. If they're true, a guilty call is among the suspects that are left."
+
 pub fn press(edit app: App, keys: Str, size: (Int, Int) = (80, 24)) -> Frame {
   var session = ui.Session.new(size)
   session.send_keys(keys)
@@ -240,9 +243,30 @@ test "marks narrow the suspects, and can be taken back" {
     .contains("leaves 28 suspects. If it's right, that leaves 17.")
   cleared = words(press(edit app, "\rr{down}"))
   expect cleared.contains("17 suspects") and cleared.contains("goods_total $66.81 ✓")
-  expect cleared.contains("Your marks rule it out.")
+  expect call_pane_words(press(edit app, "")).contains(set_aside)
   expect words(press(edit app, "/parcel\r\rw")).contains("Calls · 5 suspects")
   expect words(press(edit app, "w")).contains("Calls · 17 suspects")
+}
+
+// In case 1, the first two calls of line_weight are guilty, and the third is innocent.
+test "a true mark sets other calls aside, whether they're guilty or not" {
+  var app = App.new(1)
+  marked = press(edit app, "/line_weight\r\rw")
+  expect call_pane_words(marked).contains("Result 300 g") and words(marked).contains("· 1 suspect ")
+
+  (keys, judgment) =
+    each(("n", "You found it."), ("nn", "That call is innocent."), (left, "misled"))
+  expect call_pane_words(press(edit app, keys)).contains("open it. {set_aside}")
+  expect words(press(edit app, "ay")).contains(judgment)
+}
+
+test "a guilty call under one that's rightly marked right is set aside, and still wins" {
+  var app = App.new(1415)
+  marked = press(edit app, "/delivery_fee\r\rr")
+  expect call_pane_words(marked).contains("Result $10.60") and words(marked).contains("23 suspects")
+  expect call_pane_words(press(edit app, "/express_fee\r{right}")).contains("open it. {set_aside}")
+  expect words(press(edit app, "ay")).contains("You found it.")
+  expect call_pane_words(press(edit app, escape)).contains("percent_of · use 3 of 4")
 }
 
 test "a closed call can't be marked" {
