@@ -78,10 +78,11 @@ pub fn App.accuse(edit self) {
   @dialog = :report
 }
 
-// Closes the report, and goes to the call that she convicted, or else to the first guilty one.
+// Closes the report, and goes to the call that she convicted, or else to the one that halving
+// found. Another guilty call's error may never have reached the total.
 pub fn App.review(edit self) {
   outcome = @work.outcome else panic("the report follows an accusation")
-  @go_to(if outcome.verdict is :guilty { outcome.accused } else { outcome.guilty_calls[0] })
+  @go_to(if outcome.verdict is :guilty { outcome.accused } else { outcome.halving.accused })
 }
 
 pub fn App.next_case(edit self) { self = App.new(@number % cases.case_count + 1) }

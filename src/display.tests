@@ -137,6 +137,25 @@ fn expected_verdict(calls: [Call], at: Size) -> Text {
   "That call was misled by one that it made. {said} instead of {due(call)}, but {blame}."
 }
 
+// Halving doesn't ensure this on every tree, since it may open a wrong call under a right one.
+test "in every case, a wrong accusation leads to a guilty call with only wrong calls above it" {
+  set_time_limit(120s)
+  for number in 1..=cases.case_count {
+    calls = Case.numbered(number).calls
+    var app = App.new(number)
+    app.selected = tree.positions(calls, call => not is_wrong(call))[0]
+    app.accuse()
+    app.review()
+    expect app.selected == halving.solve(calls).accused and is_guilty(calls, app.selected)
+
+    var at = app.selected
+    while calls[at].parent is some(caller) {
+      expect is_wrong(calls[caller])
+      at = caller
+    }
+  }
+}
+
 fn expected_halving(case: Case) -> Text {
   var steps = "", suspects = case.calls.size
   for opening in halving.solve(case.calls).openings {
@@ -161,5 +180,9 @@ test "whichever call she accuses, the whole verdict is true and fits on a standa
     expect report.contains(expected_verdict(case.calls, at))
     expect report.contains("The faulty routine was {fault.routine.name}. It {fault.story}")
     expect report.contains("under it: {expected_halving(case)}c next case")
+
+    _ = press(edit app, "\x1b")
+    expect app.selected
+      == if is_guilty(case.calls, at) { at } else { halving.solve(case.calls).accused }
   }
 }

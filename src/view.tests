@@ -172,6 +172,30 @@ test "of several guilty calls, any one wins, and it's the one that she's then sh
   }
 }
 
+// The first guilty call here is use 3, in express_fee, and its error never reached the total.
+test "after a wrong accusation she's shown halving's call, and each guilty call has its ◀" {
+  var app = App.new(1415)
+  _ = press(edit app, "ay")
+  review = press(edit app, escape)
+  expect call_pane_words(review).contains("percent_of · use 4 of 4")
+  expect call_pane_words(review).contains("$3.84 should be $3.86")
+  expect ui.highlighted_text(review).contains("percent_of ◀")
+
+  earlier = press(edit app, "N")
+  expect call_pane_words(earlier).contains("percent_of · use 3 of 4")
+  expect ui.highlighted_text(earlier).contains("percent_of ◀")
+}
+
+test "she's shown halving's call again when she brings the verdict back" {
+  var app = App.new(16)
+  _ = press(edit app, "ay")
+  review = call_pane_words(press(edit app, escape))
+  expect review.contains("percent_of · use 3 of 6") and review.contains("$2.60 should be $2.63")
+  expect ui.highlighted_text(press(edit app, up.repeat(app.selected))).contains("checkout")
+  _ = press(edit app, "v")
+  expect call_pane_words(press(edit app, escape)) == review
+}
+
 test "q quits from the tree, the help and the verdict" {
   var app = App.new(3), session = ui.Session.new((80, 24))
   session.send_keys(each("q", "?q", "ayq"))
