@@ -1,5 +1,6 @@
 // The proofs stop at what the screen is handed. These tests read the values and verdicts back off
 // each part of the screen, and compare them with the run and with the plain version.
+import extra/term_ui as ui
 import extra/tui { Frame }
 import ./app { App }
 import ./cases { Case, CaseNumber }
@@ -8,7 +9,7 @@ import ./halving
 import ./model
 import ./routines { Routine }
 import ./tree { Call }
-import ./view { call_pane_words, press, words }
+import ./view { call_pane_words, down, press, up, words }
 import ./wording
 
 // This has room for the largest tree.
@@ -105,23 +106,80 @@ test "after the verdict, each call shows its right result and what its own calls
   }
 }
 
+// Returns the rows that a search should show for an open call. On a standard screen, there are 32
+// columns beside its result.
+fn expected_use(calls: [Call], at: Size) -> List<Text> {
+  call = calls[at]
+  caller = if call.parent is some(parent) { "in {name(calls[parent])}" } else { "" }
+  title = "{name(call).pad_end(13)} {caller.pad_end(16)} {returned(call)}"
+  inputs = wording.inputs(call.request)
+  if inputs.join(", ").char_count() <= 32 { return ["{title.pad_end(38)} {inputs.join(", ")}"] }
+  [title] + inputs
+}
+
+fn chosen_use(frame: Frame) -> List<Text> { ui.highlighted_text(frame).lines().map(row => "{row}") }
+
 test "a search finds each use of a function, with its caller, its result and its inputs" {
   set_time_limit(120s)
   number = each(1..=5)
   calls = Case.numbered(number).calls
   var app = after_accusing(number)
   for routine in Routine.all {
-    uses = calls.filter(call => call.request.routine() == routine)
+    uses = tree.positions(calls, call => call.request.routine() == routine)
     app.dialog = none
-    rows = press(edit app, "/{routine.name}").text().lines().map(line => squeezed(line))
-    found = rows.filter(row => row.contains("│ {routine.name} in "))
-    expect found.size == uses.count(call => call.parent is not none)
-    for place, row in found {
-      caller = calls[uses[place].parent else panic("only the checkout has no caller")]
-      first_input = wording.inputs(uses[place].request)[0].words().list().first_items(4).join(" ")
-      expect row.contains("{routine.name} in {name(caller)} {returned(uses[place])} {first_input}")
+    _ = press(edit app, "/{routine.name}")
+    expect app.search_results() == uses
+    for at in uses {
+      expect chosen_use(press(edit app, "")) == expected_use(calls, at)
+      _ = press(edit app, down)
     }
   }
+}
+
+// Uses whose texts are all as wide are laid out alike, so it draws just the first of each kind.
+test "in every case, a search shows an open use in full, and on one row if it fits" {
+  set_time_limit(120s)
+  var kinds = Set<(Routine, Size, List<Size>)>()
+  for number in 1..=cases.case_count {
+    calls = Case.numbered(number).calls
+    for at, call in calls {
+      widths: List<Size> = wording.inputs(call.request).map(input => input.char_count())
+      kind = (call.request.routine(), returned(call).size, widths)
+      if kinds.has(kind) { continue }
+      kinds.add(kind)
+
+      var app = App.new(number)
+      app.selected = at
+      expect chosen_use(press(edit app, "\r/")) == expected_use(calls, at)
+    }
+  }
+}
+
+// A list remembers how far it has scrolled only within one session.
+fn draw(edit session: ui.Session, edit app: App) -> Frame {
+  session.render((edit provider) => with ui.View = edit provider { view.show(edit app) })
+}
+
+test "↓ and ↑ move by a whole use, and bring it wholly into view" {
+  calls = Case.numbered(3).calls
+  var app = after_accusing(3), session = ui.Session.new(each((80, 24), (81, 25), (200, 60)))
+  session.send_keys("/_")
+
+  // These are all the calls but checkout and postage.
+  uses = tree.positions(calls, call => name(call).contains("_"))
+  expect uses.size == 43
+    and chosen_use(draw(edit session, edit app)) == expected_use(calls, uses[0])
+  for (key, path) in [(down, copy uses[1..]), (up, uses[..42].reversed()), (down, copy uses[1..])] {
+    for at in path {
+      session.send_keys(key)
+      expect chosen_use(draw(edit session, edit app)) == expected_use(calls, at)
+    }
+  }
+
+  session.send_keys("\r")
+  _ = draw(edit session, edit app)
+  expect app.dialog is none and app.selected == 44 and name(calls[44]) == "round_cents"
+  expect calls[44].parent == 43 and calls[43].parent == 41 and name(calls[41]) == "sales_tax"
 }
 
 fn expected_verdict(calls: [Call], at: Size) -> Text {

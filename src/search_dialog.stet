@@ -1,6 +1,9 @@
 // Finding the other uses of a function.
 part of view
 
+// The columns that the dialog has left after its border, its scrollbar and a use's other labels.
+const room_for_inputs = 32
+
 fn search_dialog(edit app: App) {
   ui.dialog("search", "Uses of a function", width: :fixed(76), height: :fixed(16), () => {
     hint = "{app.work.routine(app.selected).name} (or type another name)"
@@ -14,7 +17,7 @@ fn search_dialog(edit app: App) {
     }
 
     app.search.row = ui.list("uses", found.size, app.search.row, takes_focus: false, row => {
-      search_row(app.work, found[row])
+      search_use(app.work, found[row])
     })
 
     if is_chosen and found.get(app.search.row) is some(at) { app.go_to(at) }
@@ -23,9 +26,18 @@ fn search_dialog(edit app: App) {
   })
 }
 
-fn search_row(work: Investigation, at: Size) {
+// Inputs that don't fit beside the result go under it, with a row for each, as in the call's pane.
+fn search_use(work: Investigation, at: Size) {
+  inputs = work.look(at).map(sight => wording.inputs(sight.request)) else []
+  joined = inputs.join(", ")
+  if joined.char_count() <= room_for_inputs { return search_row(work, at, joined) }
+
+  search_row(work, at, "")
+  ui.column(padding: (2, 0), () => for input in inputs { ui.label(input) })
+}
+
+fn search_row(work: Investigation, at: Size, inputs: Str) {
   caller = if work.parent(at) is some(parent) { "in {work.routine(parent).name}" } else { "" }
-  inputs = if work.look(at) is some(sight) { wording.inputs(sight.request).join(", ") } else { "" }
   ui.row(gap: 1, () => {
     ui.label(work.routine(at).name, width: :fixed(13))
     ui.label(caller, style: faint, width: :fixed(16))

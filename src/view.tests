@@ -3,8 +3,8 @@ import extra/tui { Frame }
 import ./cases { Case }
 import ./verdict
 
-const up = "\x1b[A"
-const down = "\x1b[B"
+pub const up = "\x1b[A"
+pub const down = "\x1b[B"
 const right = "\x1b[C"
 const left = "\x1b[D"
 const escape = "\x1b"
@@ -241,6 +241,56 @@ test "a search lists the selected function's uses, with values only for the open
 
   _ = press(edit app, "{down}\r")
   expect app.selected == 11 and app.dialog is none and app.work.openings == [5]
+}
+
+// Returns the 11 rows of a search's list on a standard screen, without the scrollbar.
+fn search_list(frame: Frame) -> Text {
+  var rows = ""
+  for line in frame.text().lines()[7..18] {
+    var row = ""
+    for char in line.char_list()[4..75] { row.push_char(char) }
+    rows.add("{row.trim_end()}\n")
+  }
+
+  "{rows.trim_end()}"
+}
+
+test "a search shows an open use's order line with its deal, and a closed use on one row" {
+  var app = App.new(3)
+  found = press(edit app, "/line_total\r\rn\r/")
+  expect search_list(found) == """
+    line_total    in basket_total  $5.62
+      2 × jam     $3.75 400 g each 25% off
+    line_total    in basket_total  $36.00
+      7 × mug     $8.00 350 g each 3 for 2
+    line_total    in basket_total  closed
+    line_total    in basket_total  closed
+    """
+  expect words(found).contains("Openings: 2")
+}
+
+test "a search shows all of the checkout's inputs at once" {
+  var app = App.new(3)
+  expect search_list(press(edit app, "/checkout")) == """
+    checkout                       $79.15
+      2 × jam     $3.75 400 g each 25% off
+      7 × mug     $8.00 350 g each 3 for 2
+      7 × tea     $4.50 250 g each 25% off
+      4 × soap    $2.50 100 g each 25% off
+      480 member points
+      no coupon
+      zone local, express delivery
+    """
+}
+
+test "on a small screen, she can still choose any use and go to it" {
+  size = each((79, 23), (40, 10), (20, 6), (10, 3))
+  var app = App.new(3)
+  _ = press(edit app, "ay{escape}")
+  for place, at in app.work.calls_named("_") {
+    _ = press(edit app, "/_{down.repeat(place)}\r", size)
+    expect app.selected == at and app.dialog is none
+  }
 }
 
 test "a search takes part of any name, and its letters aren't shortcuts" {
