@@ -1,5 +1,6 @@
 // The proofs stop at what the screen is handed. These tests read the values and verdicts back off
 // each part of the screen, and compare them with the run and with the plain version.
+import random
 import extra/term_ui as ui
 import extra/tui { Frame }
 import ./app { App }
@@ -180,6 +181,45 @@ test "↓ and ↑ move by a whole use, and bring it wholly into view" {
   _ = draw(edit session, edit app)
   expect app.dialog is none and app.selected == 44 and name(calls[44]) == "round_cents"
   expect calls[44].parent == 43 and calls[43].parent == 41 and name(calls[41]) == "sales_tax"
+}
+
+// These move through a search's uses, or change what it finds. The last four are the wheel, and
+// clicks on the top and bottom rows, where a use may be only partly in view.
+const search_keys = [
+  up,
+  down,
+  "\x1b[5~",
+  "\x1b[6~",
+  "_",
+  "t",
+  "\x7f",
+  "\x1b[<64;10;12M",
+  "\x1b[<65;10;12M",
+  "\x1b[<0;10;8M\x1b[<0;10;8m",
+  "\x1b[<0;10;18M\x1b[<0;10;18m",
+]
+
+test "however she moves through a search, the chosen use is wholly in view" {
+  set_time_limit(120s)
+  number = each(1..=10)
+  calls = Case.numbered(number).calls
+  var app = after_accusing(number), session = ui.Session.new((80, 24)), rng = random.new(number)
+  session.send_keys("/_")
+  for _ in 0..200 {
+    frame = draw(edit session, edit app)
+    if app.search_results().get(app.search.row) is some(at) {
+      expect chosen_use(frame) == expected_use(calls, at)
+      session.send_keys(search_keys[rng.below(search_keys.size)])
+    } else {
+      session.send_keys("\x7f")
+    }
+
+    if rng.chance(0.1) {
+      session.resize((30, 8))
+      _ = draw(edit session, edit app)
+      session.resize((80, 24))
+    }
+  }
 }
 
 fn expected_verdict(calls: [Call], at: Size) -> Text {
