@@ -81,6 +81,14 @@ pub fn App.accuse(edit self) {
 // Closes the report, and goes to the call that she convicted, or else to the one that halving
 // found. Another guilty call's error may never have reached the total.
 pub fn App.review(edit self) {
+  claim @work.outcome is some(reached)
+    and @selected
+      == if @work.is_guilty(reached.accused) { reached.accused } else { reached.halving.accused }
+
+  // She's never sent to a call that isn't guilty.
+  claim @work.is_guilty(@selected)
+  claim @work == old @work
+
   outcome = @work.outcome else panic("the report follows an accusation")
   @go_to(if outcome.verdict is :guilty { outcome.accused } else { outcome.halving.accused })
 }

@@ -54,6 +54,9 @@ pub fn Investigation.new(take case: Case) -> Investigation {
   Investigation { case }
 }
 
+// This is for claims, so the screen can't call it.
+pub spec fn Investigation.is_guilty(self, at: Int) -> Bool { verdict.is_guilty(@case.calls, at) }
+
 // The tree's shape and its names are free to see.
 pub fn Investigation.call_count(self) -> Size { @case.calls.size }
 
