@@ -34,10 +34,21 @@ pub fn App.mark(edit self, mark: Mark) {
   if @work.look(@selected) is not none { @marks.toggle(@selected, mark) }
 }
 
-// The calls that are left to search. If her marks are true, at least one of them is guilty.
+spec fn App.has_true_marks(self) -> Bool {
+  every at: Size {
+    if @marks.get(at) is some(mark) { (mark is :wrong) == @work.is_wrong(at) }
+  }
+}
+
+// The calls that are left to search.
 pub data Suspects { total: Int, at_or_under: List<Int> }
 
 pub fn App.suspects(self) -> Suspects {
+  // If her marks are true, at least one suspect is guilty.
+  claim if @has_true_marks() {
+    any at in 0..result.at_or_under.size { result.at_or_under[at] > 0 and @work.is_guilty(at) }
+  }
+
   findings = @marks.findings()
   counts = @work.suspect_counts(findings)
   Suspects { total: counts[findings.wrong], at_or_under: counts }

@@ -1,6 +1,6 @@
 // The halving strategy, which is also known as divide and query. It never misjudges a result, and
 // like the student, it learns whether a call is right only by opening it.
-import ./tree { Tree, root }
+import ./tree { Call, Tree, root }
 import ./verdict
 
 // What's known so far. There's a guilty call at or under `wrong`, and outside the `right` ones.
@@ -26,6 +26,15 @@ spec fn counts_only_suspects(parents: [Size?], findings: Findings, counts: [Int]
   }
 }
 
+// Each call that a suspect made is a suspect too, unless it has been cleared.
+spec fn counts_every_suspect(parents: [Size?], findings: Findings, counts: [Int]) -> Bool {
+  every at, count in counts {
+    if parents.get(at) is some(some(caller)) and caller < at and counts[caller] > 0 {
+      count > 0 or findings.right.has(at)
+    }
+  }
+}
+
 // Returns, for each call, the number of suspects at or under it. That's 0 if it's set aside.
 pub fn suspect_counts(parents: [Size?], findings: Findings) -> List<Int> {
   claim result.size == parents.size
@@ -34,6 +43,7 @@ pub fn suspect_counts(parents: [Size?], findings: Findings) -> List<Int> {
   }
 
   claim counts_only_suspects(parents, findings, result)
+  claim counts_every_suspect(parents, findings, result)
 
   var counts = List<Int>()
   for at, parent in parents {
@@ -49,6 +59,24 @@ pub fn suspect_counts(parents: [Size?], findings: Findings) -> List<Int> {
   }
 
   counts
+}
+
+pub spec fn are_true(calls: [Call], findings: Findings) -> Bool {
+  verdict.is_wrong(calls, findings.wrong)
+    and every at in findings.right { not verdict.is_wrong(calls, at) }
+}
+
+// True findings leave a guilty suspect. The last wrong suspect is one, since any wrong call that it
+// made would be a later one.
+pub proof fn some_suspect_is_guilty(calls: Tree, findings: Findings, counts: [Int]) {
+  require are_true(calls, findings), counts.size == calls.size, counts[findings.wrong] > 0
+  require counts_every_suspect(calls.map(call => call.parent), findings, counts)
+  claim any at in 0..calls.size { counts[at] > 0 and verdict.is_guilty(calls, at) }
+
+  found = range_list(0, calls.size).map(at => counts[at] > 0 and verdict.is_wrong(calls, at))
+  prove found[findings.wrong]
+  last = found.find_last_where(is_found => is_found) else root
+  prove counts[last] > 0 and verdict.is_guilty(calls, last)
 }
 
 // Returns the call that splits the suspects most evenly, or none if only the wrong call is left.

@@ -54,7 +54,9 @@ pub fn Investigation.new(take case: Case) -> Investigation {
   Investigation { case }
 }
 
-// This is for claims, so the screen can't call it.
+// These two are for claims, so the screen can't call them.
+pub spec fn Investigation.is_wrong(self, at: Int) -> Bool { verdict.is_wrong(@case.calls, at) }
+
 pub spec fn Investigation.is_guilty(self, at: Int) -> Bool { verdict.is_guilty(@case.calls, at) }
 
 // The tree's shape and its names are free to see.
@@ -77,7 +79,16 @@ pub fn Investigation.calls_named(self, part_of_name: Str) -> List<Size> {
 }
 
 pub fn Investigation.suspect_counts(self, findings: Findings) -> List<Int> {
-  halving.suspect_counts(@case.calls.map(call => call.parent), findings)
+  claim if halving.are_true(@case.calls, findings) {
+    any at in 0..result.size { result[at] > 0 and @is_guilty(at) }
+  }
+
+  counts = halving.suspect_counts(@case.calls.map(call => call.parent), findings)
+  proof if halving.are_true(@case.calls, findings) {
+    halving.some_suspect_is_guilty(@case.calls, findings, counts)
+  }
+
+  counts
 }
 
 pub fn Investigation.look(self, at: Size) -> Sight? {

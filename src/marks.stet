@@ -9,6 +9,7 @@ pub table Mark | symbol: Str {
 }
 
 pub type Marks { by_call: Map<Size, Mark> = Map() }
+  claim not @by_call.has(root)
 
 pub fn Marks.new() -> Marks { Marks {} }
 
@@ -24,6 +25,9 @@ pub fn Marks.toggle(edit self, at: Size, mark: Mark) {
 
 // Follows the last wrong call in the tree, since that has no other wrong call under it.
 pub fn Marks.findings(self) -> Findings {
+  claim @get(result.wrong) == :wrong
+  claim every at in result.right { @get(at) == :right }
+
   var findings = Findings {}
   for at, mark in @by_call {
     match mark {

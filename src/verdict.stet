@@ -8,6 +8,10 @@ pub type Verdict =
   // It was wrong, but so was the call at this position, which it made.
   | misled(Size)
 
+pub spec fn is_wrong(calls: [Call], at: Int) -> Bool {
+  0 <= at < calls.size and calls[at].result != calls[at].right_result
+}
+
 // The spec's rule: the call returned a wrong result, although all the calls it made were right.
 pub spec fn is_guilty(calls: [Call], at: Int) -> Bool {
   0 <= at < calls.size and calls[at].result != calls[at].right_result and every call in calls {
