@@ -132,9 +132,10 @@ pub fn solve(calls: Tree) -> Solution {
   parents = calls.map(call => call.parent)
   var findings = Findings {}, openings = List<Opening>()
   while best_split(parents, findings) is some(at) {
-    // The findings are always true. So once the wrong call's own calls are all cleared, it's
-    // guilty.
+    // The findings are always true.
     invariant findings.wrong < calls.size and calls[findings.wrong].is_wrong()
+
+    // So once the wrong call's own calls are all cleared, it's guilty.
     invariant every cleared in findings.right {
       cleared < calls.size and not calls[cleared].is_wrong()
     }
