@@ -196,11 +196,14 @@ test "she's shown halving's call again when she brings the verdict back" {
   expect call_pane_words(press(edit app, escape)) == review
 }
 
-test "q quits from the tree, the help and the verdict" {
+test "q quits from the tree, the help and the verdict, and only those offer it" {
+  (keys, quits) =
+    each(("", true), ("?", true), ("ay", true), ("b", false), ("a", false), ("/", false))
   var app = App.new(3), session = ui.Session.new((80, 24))
-  session.send_keys(each("q", "?q", "ayq"))
+  expect words(press(edit app, keys)).contains("q quit") == quits
+  session.send_keys("q")
   _ = session.render((edit provider) => with ui.View = edit provider { show(edit app) })
-  expect session.has_quit()
+  expect session.has_quit() == quits
 }
 
 test "the report sets her openings beside halving's" {

@@ -34,8 +34,12 @@ fn main() {
   terminal.add("\r\x1b[B\r".bytes)
   wait_for(terminal, edit screen, "Openings: 1")
 
+  // The checkout has the most inputs, and a search shows the last of them.
+  terminal.add("/checkout".bytes)
+  wait_for(terminal, edit screen, "│   zone local, express delivery")
+
   // Find the second line_weight, and accuse it.
-  terminal.add("/line_w\x1b[B\ray".bytes)
+  terminal.add("\r/line_w\x1b[B\ray".bytes)
   wait_for(terminal, edit screen, "You opened 1 call, and halving opened 5. You beat it!")
   terminal.add("q".bytes)
 
