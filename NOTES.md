@@ -1,7 +1,9 @@
 # Notes
 
 ## Open questions about the spec
-None.
+- **May a use that isn't chosen be partly scrolled out of a search?** Here it may, at the top or the
+  bottom of a list that has a scrollbar. Rule 11 is read as saying that nothing is cut off, and that
+  choosing a use shows all of it.
 
 ## Rules that must always hold
 1. My accusation is right exactly when that call returned a wrong result and all the calls it made

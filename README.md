@@ -22,7 +22,8 @@ It's best on a screen of at least 80 by 24.
 | /, n, N | Searches for a function, or goes to its next or previous use |
 | Tab | Switches panes, to scroll a call on a small screen |
 | a, then y | Accuses the call |
-| c, v | After that, starts the next case, or shows the verdict again |
+| Escape | Closes the verdict, and selects the call that you convicted, or else the one that halving found |
+| c, v | Starts the next case, or shows the verdict again, once you've accused |
 | ?, q | Shows the help, or quits |
 
 ## What's proved
@@ -32,6 +33,10 @@ Here a result is right if the healthy routines return it for the same inputs.
   it really is a wrong call that it made.
 - The call that's judged is the one that you had selected, whatever you've marked.
 - The verdict holds the case's own fault, all of its guilty calls and no others.
+- Closing the verdict selects a guilty call: the one that you accused if you were right, and
+  otherwise the one that halving ended at.
+- If your marks are true, at least one of the suspects that are left is guilty. The number of
+  suspects, and which calls the screen says are set aside, are only tested.
 - No case has the right total, and each has a guilty call.
 - The function that makes a case from an order keeps just the inputs and results that the run
   recorded.
@@ -61,6 +66,9 @@ On every one of the 9,999 cases:
   to match. That a sentence means what its plain version does was checked only by reading.
 - The guilty calls are just the swapped routine's wrong calls.
 - Halving opens the same calls as a plain version of it, so it picks the most even split.
+- Every call above the one that you're shown after a wrong accusation returned a wrong result too.
+- On a screen of 80 by 24, a search shows all of an open use's inputs, on one row if they fit. Of
+  the uses of a routine whose inputs and results are as wide, just one is drawn.
 - The number still gives the same fault, order, calls and values, by a saved checksum.
 
 On some cases:
@@ -72,6 +80,8 @@ On some cases:
 - The results and verdicts that are drawn are the run's own, for every call of one case for each
   fault.
 - The counts of openings, hints and suspects agree with a plain model of the game, in random play.
+- The chosen use in a search is wholly in view, whether you move by arrows, pages or the mouse. On a
+  small screen, you can still go to any use.
 - The other keys, searching and the wording of inputs work as described.
 
 That the calls form a tree is checked at run time, as each case is made.
