@@ -1,9 +1,7 @@
 # Notes
 
 ## Open questions about the spec
-- **May a use that isn't chosen be partly scrolled out of a search?** Here it may, at the top or the
-  bottom of a list that has a scrollbar. Rule 11 is read as saying that nothing is cut off, and that
-  choosing a use shows all of it.
+None.
 
 ## Rules that must always hold
 1. My accusation is right exactly when that call returned a wrong result and all the calls it made
@@ -26,6 +24,10 @@
     and every call above it returned a wrong result too.
 11. A search never hides part of an open call's inputs on a screen of 80 by 24, and gives away
     nothing of a closed call's.
+12. I beat or tie halving only if my accusation is right and all of its proof was open. Opening just
+    what halving opened, and accusing its call, always ties.
+13. After every step of my debrief, a guilty call is among the suspects left, and their number never
+    rises.
 
 ## Other rules
 - A case is offered even if its tree's shape points at the fault. Noticing a missing call is good
@@ -39,21 +41,48 @@
   every call shows its right result, and her count is final.
 - Escape in the verdict selects the call that she accused if she was right, and otherwise halving's,
   also when she has brought the verdict back with v. Every guilty call has a ◀.
-- Only a right accusation beats halving or ties with it. Hints are reported, but aren't openings.
+- A call's proof is that call and each call that it made. She has proved her accusation if it's
+  right and all of its proof was open when she accused. Marks and hints make no difference.
+- If any of a call's proof is closed, the question before an accusation says how many calls, whether
+  or not the call is guilty. She may still accuse.
+- A right accusation that she hadn't proved gets "You found it." and both counts, and then "You
+  hadn't proved it.", whichever count is lower. Hints are reported, but aren't openings.
 - Halving never misjudges a result. It opens the call with nearest to half of the suspects at or
   under it, or the earlier of two that are as near, until one suspect is left.
 - Searching, marks and the rule book cost nothing. A search goes by any part of a function's name,
   in either case, and with nothing typed it lists the uses of the selected function.
 - In a search, a closed use takes one row, and so does an open one whose inputs fit there. Any other
   lists its inputs under that row, indented, as its own pane does. ↑ and ↓ move by a whole use, and
-  the chosen one is wholly in view. On a screen under 80 by 24 the inputs may be cut, but she can
-  still choose any use and go to it.
+  the chosen one is wholly in view, though another may be partly scrolled out. On a screen under 80
+  by 24 the inputs may be cut, but she can still choose any use and go to it.
 - Only an open call can be marked, and the same key rubs the mark out. Marks are taken on trust. If
   several calls are marked wrong, the suspects are under the last of them in the tree.
 - Marks set a call aside, and nothing that she reads says that they rule it out. A closed call that
   isn't a suspect, whether it's guilty or not, says "Your marks set it aside. If they're true, a
   guilty call is among the suspects that are left." That includes one above the call that she marked
   wrong, which has no count of suspects.
-- The next case is the next number, and case 1 follows 9,999. Nothing is saved between runs.
+- Once she has accused, d opens the debrief, from the verdict or the tree. It has a row for each
+  opening, in her order: the function, its use if there are several, its result, "right" or "wrong",
+  and the suspects before and after.
+- The debrief counts suspects by the truth, whatever she marked. Every call starts as one. Opening a
+  wrong suspect leaves only the suspects at or under it, and opening a right one removes those.
+- Opening a call that's no longer a suspect changes nothing, even if it's wrong. Its row says
+  "spare" in place of the suspects. It still counts as an opening, and towards a proof.
+- A row says "hint" if she took one for that call, and "marked right" or "marked wrong" if that mark
+  was mistaken and stood when she accused.
+- After a right accusation, the debrief ends with a "not opened" row for each closed call of its
+  proof, in the tree's order, with just its function, use and result.
+- For the chosen row, the debrief gives the right result if the call was wrong. For a spare opening,
+  it says that her earlier ones had set the call aside. For any other, it says how many of the
+  suspects were at or under it, and then "No split was more even.", even if halving would have
+  taken an earlier call that's as even, or else halving's call and its number of them.
+- The debrief's heading counts her openings, spare openings, mistaken marks and hints. With no rows,
+  it says that she opened nothing, and Enter does nothing.
+- Each time, the debrief starts on the first row with a mistaken mark, or else the first row. Enter
+  selects the chosen row's call in the tree, and Escape returns to where she pressed d.
+- On a screen of 80 by 24, nothing in a debrief's row, its details, the verdict or the help is cut
+  off. On a smaller one she can still choose any row and go to it.
+- The next case is the next number, with a clean record, and case 1 follows 9,999. Nothing is saved
+  between runs.
 - q quits only where the footer offers it.
 - It exits with 0 after q, 130 after Ctrl-C, 1 without a terminal and 2 for a bad case number.
