@@ -120,6 +120,12 @@ fn Investigation.is_answered(self, at: Size) -> Bool {
   at == root or @hints.has(at) or @outcome is not none
 }
 
+// A call's proof is that call and each call that it made. Returns those that she hasn't opened
+// herself, in the tree's order, so the accusation doesn't change the answer.
+pub fn Investigation.closed_proof(self, at: Size) -> List<Size> {
+  ([at] + @calls_made_by(at)).filter(call => call != root and not @openings.has(call))
+}
+
 // Reveals the right result of a call that's open.
 pub fn Investigation.take_hint(edit self, at: Size) {
   require at < @call_count()

@@ -4,6 +4,12 @@ part of view
 fn accusation_dialog(edit app: App) {
   ui.dialog("accuse", "Accuse this call of {app.work.routine(app.selected).name}?", gap: 1, () => {
     ui.text("You're right if it returned a wrong result although all the calls it made were right.")
+    closed = app.work.closed_proof(app.selected).size
+    if closed > 0 {
+      subject = closed.with_noun("call of its proof is", "calls of its proof are")
+      ui.text("{subject} closed.", style: strong)
+    }
+
     ui.text("You get one accusation for each case.")
     if ui.is_pressed(:char('y'), help: "accuse") { app.accuse() }
     if ui.is_pressed(:escape, help: "keep looking") or ui.is_pressed(:char('n')) {

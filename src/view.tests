@@ -128,6 +128,24 @@ test "a call that only passed an error on was misled" {
   expect report.contains("but line_weight returned 1750 g instead of 2450 g.")
 }
 
+// In case 3, parcel_weight made four calls of line_weight, and the second is the guilty one.
+test "the question counts the closed calls of the proof, whether or not the call is guilty" {
+  (keys, expected) = each(
+    ("", "3 calls of its proof are closed."),
+    ("/parcel\r", "5 calls of its proof are closed."),
+    ("/parcel\r\rhw", "4 calls of its proof are closed."),
+    ("/line_w\r\rn\rn\rn\r{left}", "1 call of its proof is closed."),
+    ("/line_w\r", "1 call of its proof is closed."),
+    ("/line_w\rn", "1 call of its proof is closed."),
+    ("/line_w\rn\r", "were right. You get one"),
+    ("/goods\r\r/delivery\r\r/sales\r\r{left}", "were right. You get one"),
+  )
+  var app = App.new(3)
+  expect words(press(edit app, keys + "a"), (16, 64)).contains(expected)
+  _ = press(edit app, "y")
+  expect app.work.outcome is not none
+}
+
 test "an accusation can be called off" {
   var app = App.new(3)
   _ = press(edit app, "a" + each(escape, "n"))
