@@ -42,6 +42,18 @@ pub data Outcome {
   fault: Fault,
   guilty_calls: List<Size>,
   halving: Solution,
+  standing: Standing,
+}
+
+// How she did against halving. The counts are compared only if she proved her accusation.
+pub type Standing = missed | unproved | won | tied | lost
+
+table standing(is_right: Bool, is_proof_open: Bool, difference: Int) -> Standing {
+  false | _     | _  => :missed
+  true  | false | _  => :unproved
+  true  | true  | -1 => :won
+  true  | true  | 0  => :tied
+  true  | true  | _  => :lost
 }
 
 // What she can see of an open call.
@@ -156,11 +168,14 @@ pub fn Investigation.accuse(edit self, at: Size) {
     and reached.halving == halving.solve(@case.calls)
   claim @openings == old @openings and @hints == old @hints
 
+  (judgment, solution) = (verdict.judge(@case.calls, at), halving.solve(@case.calls))
+  difference = (@openings.size - solution.openings.size).sign()
   @outcome = Outcome {
     accused: at,
-    verdict: verdict.judge(@case.calls, at),
+    verdict: judgment,
     fault: @case.fault,
     guilty_calls: verdict.guilty_calls(@case.calls),
-    halving: halving.solve(@case.calls),
+    halving: solution,
+    standing: standing(judgment is :guilty, @closed_proof(at).is_empty(), difference),
   }
 }

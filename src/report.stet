@@ -72,7 +72,7 @@ fn comparison(work: Investigation, outcome: Outcome) {
 
   score = "You opened {hers.with_noun("call", "calls")}{hints}, and halving opened {halving}."
   ui.column(() => {
-    ui.text("{score} {remark(outcome.verdict is :guilty, (hers - halving).sign())}", style: strong)
+    ui.text("{score} {remark(outcome.standing)}", style: strong)
     ui.text("It opens the call with nearest to half of the suspects at or under it:", style: faint)
     var suspects = work.call_count()
     for opening in outcome.halving.openings {
@@ -82,11 +82,12 @@ fn comparison(work: Investigation, outcome: Outcome) {
   })
 }
 
-table remark(is_solved: Bool, difference: Int) -> Str {
-  false | _  => ""
-  true  | -1 => "You beat it!"
-  true  | 0  => "A tie."
-  true  | _  => "Halving wins this one."
+table remark(standing: Standing) -> Str {
+  :missed   => ""
+  :unproved => "You hadn't proved it."
+  :won      => "You beat it!"
+  :tied     => "A tie."
+  :lost     => "Halving wins this one."
 }
 
 fn halving_step(work: Investigation, opening: Opening, suspects: Int) {

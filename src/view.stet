@@ -3,7 +3,7 @@ import extra/term_ui as ui
 import extra/tui { Run, Style }
 import ./app { App, Suspects }
 import ./halving { Opening }
-import ./investigation { Investigation, Outcome, Sight }
+import ./investigation { Investigation, Outcome, Sight, Standing }
 import ./routines { Routine }
 import ./tree { root }
 import ./wording

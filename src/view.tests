@@ -232,10 +232,28 @@ test "the report sets her openings beside halving's" {
   )
   var app = App.new(3)
   report =
-    words(press(edit app, "{down}\r".repeat(count) + down.repeat(32 - count) + "ay"), (3, 77))
+    words(press(edit app, "{down}\r".repeat(count - 1) + down.repeat(33 - count) + "\ray"), (3, 77))
   expect report.contains(expected)
   expect report.contains("basket_total $70.33 right 45 → 22")
   expect report.contains("line_weight 1750 g wrong 4 → 1")
+}
+
+test "a right accusation of a closed call isn't proved, whichever count is lower" {
+  count = each(0, 4, 5, 6)
+  var app = App.new(3)
+  report =
+    words(press(edit app, "{down}\r".repeat(count) + down.repeat(32 - count) + "ay"), (3, 77))
+  expect report.contains("You found it.")
+  expect report.contains("You opened {count} calls, and halving opened 5. You hadn't proved it.")
+}
+
+// In case 2, basket_total is guilty, and made three calls of line_total.
+test "each call that it made has to be open too, and marks and hints make no difference" {
+  (last, expected) = each(("", "You hadn't proved it."), ("\r", "You beat it!"))
+  notes = each("", "r", "w", "h")
+  var app = App.new(2)
+  _ = press(edit app, "/basket\r\r{notes}{right}\r{notes}n\r{notes}n{last}{notes}{left}")
+  expect words(press(edit app, "ay"), (3, 77)).contains("and halving opened 5. {expected}")
 }
 
 test "a wrong guess doesn't beat halving" {

@@ -38,9 +38,9 @@ fn main() {
   terminal.add("/checkout".bytes)
   wait_for(terminal, edit screen, "│   zone local, express delivery")
 
-  // Find the second line_weight, and accuse it.
-  terminal.add("\r/line_w\x1b[B\ray".bytes)
-  wait_for(terminal, edit screen, "You opened 1 call, and halving opened 5. You beat it!")
+  // Find the second line_weight, open it and accuse it.
+  terminal.add("\r/line_w\x1b[B\r\ray".bytes)
+  wait_for(terminal, edit screen, "You opened 2 calls, and halving opened 5. You beat it!")
   terminal.add("q".bytes)
 
   // Read to the end, since it can't end while the terminal's buffer is full.
