@@ -284,3 +284,24 @@ test "whichever call she accuses, the whole verdict is true and fits on a standa
       == if is_guilty(case.calls, at) { at } else { halving.solve(case.calls).accused }
   }
 }
+
+// With every call open and a hint for each, the line with her count is as long as it can be.
+test "in every case, nothing in the verdict is cut off on a standard screen" {
+  set_time_limit(120s)
+  for number in 1..=cases.case_count {
+    case = Case.numbered(number)
+    var app = App.new(number)
+    for at in 0..case.calls.size {
+      app.work.open(at)
+      app.work.take_hint(at)
+    }
+
+    app.accuse()
+    frame = press(edit app, "")
+    report = words(frame, dialog_columns)
+    expect frame.text()
+      .contains("│ Halving opens the call with nearest to half the suspects at or under it: │")
+    expect report.contains(expected_verdict(case.calls, 0)) and report.contains(case.fault.story)
+    expect report.contains("under it: {expected_halving(case)}c next case")
+  }
+}

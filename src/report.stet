@@ -73,7 +73,10 @@ fn comparison(work: Investigation, outcome: Outcome) {
   score = "You opened {hers.with_noun("call", "calls")}{hints}, and halving opened {halving}."
   ui.column(() => {
     ui.text("{score} {remark(outcome.standing)}", style: strong)
-    ui.text("It opens the call with nearest to half of the suspects at or under it:", style: faint)
+    ui.text(
+      "Halving opens the call with nearest to half the suspects at or under it:",
+      style: faint,
+    )
     var suspects = work.call_count()
     for opening in outcome.halving.openings {
       halving_step(work, opening, suspects)

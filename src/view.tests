@@ -258,7 +258,7 @@ test "each call that it made has to be open too, and marks and hints make no dif
 
 test "a wrong guess doesn't beat halving" {
   var app = App.new(3)
-  expect accuse_in_case_3(edit app, 0).contains("0 calls, and halving opened 5. It opens")
+  expect accuse_in_case_3(edit app, 0).contains("0 calls, and halving opened 5. Halving opens")
 }
 
 test "n and N go round the uses of the selected function, and open none" {
