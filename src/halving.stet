@@ -6,6 +6,11 @@ import ./verdict
 // What's known so far. There's a guilty call at or under `wrong`, and outside the `right` ones.
 pub data Findings { wrong: Size = root, right: List<Size> = [] }
 
+// Records what opening a suspect showed.
+pub fn Findings.add(edit self, at: Size, is_wrong: Bool) {
+  if is_wrong { @wrong = at } else { @right.push(at) }
+}
+
 // The wrong call, and each call that it made and that hasn't been cleared, is always a suspect.
 spec fn is_next_in_line(parents: [Size?], findings: Findings, at: Int) -> Bool {
   at == findings.wrong
@@ -79,9 +84,12 @@ pub proof fn some_suspect_is_guilty(calls: Tree, findings: Findings, counts: [In
   prove counts[last] > 0 and verdict.is_guilty(calls, last)
 }
 
+// How far apart the two sides are, if `count` of the suspects are on one of them.
+pub fn imbalance(total: Int, count: Int) -> Int { (total - 2 * count).abs() }
+
 // Returns the call that splits the suspects most evenly, or none if only the wrong call is left.
 // Of two that are as good, it's the earlier.
-fn best_split(parents: [Size?], findings: Findings) -> Size? {
+pub fn best_split(parents: [Size?], findings: Findings) -> Size? {
   claim if result is none {
     every at in findings.wrong + 1..parents.size { not is_next_in_line(parents, findings, at) }
   }
@@ -95,7 +103,7 @@ fn best_split(parents: [Size?], findings: Findings) -> Size? {
   var best: Size? = none
   for at in findings.wrong + 1..counts.size {
     if counts[at] == 0 { continue }
-    if best is some(other) and (total - 2 * counts[other]).abs() <= (total - 2 * counts[at]).abs() {
+    if best is some(other) and imbalance(total, counts[other]) <= imbalance(total, counts[at]) {
       continue
     }
 
@@ -149,7 +157,7 @@ pub fn solve(calls: Tree) -> Solution {
 
     decreases calls.size - openings.size
 
-    if calls[at].is_wrong() { findings.wrong = at } else { findings.right.push(at) }
+    findings.add(at, calls[at].is_wrong())
     openings.push(Opening { at, suspects_left: suspect_counts(parents, findings)[findings.wrong] })
     proof pigeonhole_in_range(openings, opening => opening.at, 0, calls.size)
   }
