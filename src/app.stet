@@ -1,12 +1,16 @@
 // The state of the interface, and what the student can do to it.
 import ./cases { Case, CaseNumber }
+import ./debrief
 import ./investigation { Investigation }
 import ./marks { Mark, Marks }
 
-pub type Dialog = accusation | report | search | rule_book | help
+pub type Dialog = accusation | report | debrief | search | rule_book | help
 
 // What she has typed in the search box, and the result that she has chosen.
 pub data Search { text: Text = "", row: Size = 0 }
+
+// The row that she has chosen in the debrief, and the dialog that she opened it from, if any.
+pub data Debrief { row: Size = 0, came_from: Dialog? = none }
 
 pub data App {
   number: CaseNumber,
@@ -15,6 +19,7 @@ pub data App {
   selected: Size = 0,
   dialog: Dialog? = none,
   search: Search = Search {},
+  debrief: Debrief = Debrief {},
 }
 
 pub fn App.new(number: CaseNumber) -> App {
@@ -102,6 +107,13 @@ pub fn App.review(edit self) {
 
   outcome = @work.outcome else panic("the report follows an accusation")
   @go_to(if outcome.verdict is :guilty { outcome.accused } else { outcome.halving.accused })
+}
+
+pub fn App.debrief_rows(self) -> List<debrief.Row> { debrief.rows(@work) }
+
+pub fn App.start_debrief(edit self) {
+  @debrief = Debrief { came_from: @dialog }
+  @dialog = :debrief
 }
 
 pub fn App.next_case(edit self) { self = App.new(@number % cases.case_count + 1) }

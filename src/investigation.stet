@@ -3,6 +3,7 @@
 import ./cases { Case }
 import ./faults { Fault }
 import ./halving { Findings, Solution }
+import ./replay { Step }
 import ./routines { Request, Routine }
 import ./tree { root }
 import ./verdict { Verdict }
@@ -43,6 +44,7 @@ pub data Outcome {
   guilty_calls: List<Size>,
   halving: Solution,
   standing: Standing,
+  steps: List<Step>,
 }
 
 // How she did against halving. The counts are compared only if she proved her accusation.
@@ -177,5 +179,6 @@ pub fn Investigation.accuse(edit self, at: Size) {
     guilty_calls: verdict.guilty_calls(@case.calls),
     halving: solution,
     standing: standing(judgment is :guilty, @closed_proof(at).is_empty(), difference),
+    steps: replay.steps(@case.calls, @openings),
   }
 }

@@ -2,13 +2,14 @@
 import extra/term_ui as ui
 import extra/tui { Run, Style }
 import ./app { App, Suspects }
+import ./debrief { Row }
 import ./halving { Opening }
 import ./investigation { Investigation, Outcome, Sight, Standing }
 import ./routines { Routine }
 import ./tree { root }
 import ./wording
 
-part tree_pane, call_pane, search_dialog, report, guides
+part tree_pane, call_pane, search_dialog, report, debrief_dialog, guides
 
 const strong = Style { bold: true }
 const faint = Style { dim: true }
@@ -33,6 +34,7 @@ pub fn show(edit app: App) {
     some(:rule_book) => rule_book_dialog(edit app)
     some(:help) => help_dialog(edit app)
     some(:report) => report_dialog(edit app)
+    some(:debrief) => debrief_dialog(edit app)
   }
 }
 
@@ -68,6 +70,7 @@ fn shortcuts(edit app: App) {
   } else {
     if ui.is_pressed(:char('c'), help: "next case") { app.next_case() }
     if ui.is_pressed(:char('v'), help: "verdict") { app.dialog = :report }
+    if ui.is_pressed(:char('d'), help: "debrief") { app.start_debrief() }
   }
 
   if ui.is_pressed(:char('/'), help: "search") { app.start_search() }

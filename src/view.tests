@@ -7,7 +7,7 @@ pub const up = "\x1b[A"
 pub const down = "\x1b[B"
 const right = "\x1b[C"
 const left = "\x1b[D"
-const escape = "\x1b"
+pub const escape = "\x1b"
 
 pub const set_aside =
   "Your marks set it aside. If they're true, a guilty call is among the suspects that are left."
@@ -215,8 +215,15 @@ test "she's shown halving's call again when she brings the verdict back" {
 }
 
 test "q quits from the tree, the help and the verdict, and only those offer it" {
-  (keys, quits) =
-    each(("", true), ("?", true), ("ay", true), ("b", false), ("a", false), ("/", false))
+  (keys, quits) = each(
+    ("", true),
+    ("?", true),
+    ("ay", true),
+    ("b", false),
+    ("a", false),
+    ("/", false),
+    ("ayd", false),
+  )
   var app = App.new(3), session = ui.Session.new((80, 24))
   expect words(press(edit app, keys)).contains("q quit") == quits
   session.send_keys("q")
@@ -466,6 +473,7 @@ const keys_to_try = [
   "y",
   "v",
   "c",
+  "d",
   "e",
   "é",
 ]

@@ -1,0 +1,195 @@
+// Plays the debrief on the screen.
+import extra/term_ui as ui
+import extra/tui { Frame }
+import ./app { App }
+import ./cases { CaseNumber }
+import ./view { call_pane_words, down, escape, press, up, words }
+
+// A list remembers how far it has scrolled only within one session.
+type Player { app: App, session: ui.Session }
+
+fn Player.new(number: CaseNumber, size: (Int, Int) = (80, 24)) -> Player {
+  Player { app: App.new(number), session: ui.Session.new(size) }
+}
+
+fn Player.press(edit self, keys: Str) -> Frame {
+  edit app = @app
+  @session.send_keys(keys)
+  @session.render((edit provider) => with ui.View = edit provider { view.show(edit app) })
+}
+
+// Finds a use of a function by searching, and presses some keys there.
+fn Player.visit(edit self, name: Str, use: Int = 1, keys: Str = "\r") {
+  _ = @press("/{name}{down.repeat(use - 1)}\r{keys}")
+}
+
+fn Player.read(edit self, keys: Str) -> Text { words(@press(keys), (3, 77)) }
+
+// Returns the question about the selected call, and the verdict on it.
+fn Player.accuse(edit self) -> (Text, Text) { (words(@press("a"), (16, 64)), @read("y")) }
+
+fn chosen(frame: Frame) -> Text { ui.highlighted_text(frame).words().list().join(" ") }
+
+// Reads each row off the screen as she chooses it, from Home down to the last.
+fn Player.rows(edit self) -> List<Text> {
+  var rows = List<Text>(), row = chosen(@press("\x1b[H"))
+  while not row.is_empty() and rows.last() != row {
+    rows.push(row)
+    row = chosen(@press(down))
+  }
+
+  rows
+}
+
+test "opening what halving opened ties, and her rows are halving's" {
+  var player = Player.new(1)
+  for name in ["goods_total", "delivery_fee", "parcel_weight", "line_weight"] { player.visit(name) }
+  (question, report) = player.accuse()
+  expect not question.contains("closed") and report.contains("A tie.")
+  _ = player.press("d")
+  expect player.rows() == [
+    "goods_total $29.65 right 31 → 13",
+    "delivery_fee $3.50 wrong 13 → 8",
+    "parcel_weight 1950 g wrong 8 → 4",
+    "line_weight 1 300 g wrong 4 → 1",
+  ]
+  expect player.read(escape) == report
+}
+
+test "an opening that's no longer of a suspect is spare" {
+  var player = Player.new(1)
+  for name in ["sales_tax", "tax_rate", "delivery_fee", "goods_total", "parcel_weight"] {
+    player.visit(name)
+  }
+
+  for use in [3, 2] { player.visit("line_weight", use) }
+  player.visit("delivery_fee", keys: "h")
+  player.visit("sales_tax")
+  player.visit("line_weight", 2, "")
+  expect player.accuse().1.contains("Halving wins this one.")
+  _ = player.press("d")
+  expect player.rows() == [
+    "sales_tax $1.48 right 31 → 27",
+    "tax_rate 5% right spare",
+    "delivery_fee $3.50 wrong 27 → 8",
+    "goods_total $29.65 right spare",
+    "parcel_weight 1950 g wrong 8 → 4",
+    "line_weight 3 750 g right 4 → 3",
+    "line_weight 2 700 g wrong 3 → 1",
+  ]
+}
+
+test "a blind guess isn't proved, and the debrief lists its proof" {
+  var player = Player.new(2)
+  expect player.press("").runs() == player.press("d").runs() and player.app == App.new(2)
+  player.visit("basket_total", keys: "")
+  (question, report) = player.accuse()
+  expect question.contains("4 calls of its proof are closed.") and report.contains("You found it.")
+  expect report.contains("You opened 0 calls, and halving opened 5. You hadn't proved it.")
+  expect not player.read("d").contains("opened nothing")
+  expect player.rows() == [
+    "basket_total $44.98 not opened",
+    "line_total 1 $13.50 not opened",
+    "line_total 2 $22.48 not opened",
+    "line_total 3 $9.00 not opened",
+  ]
+}
+
+test "a short proof beats halving, and the next case starts with a clean record" {
+  var player = Player.new(2)
+  player.visit("basket_total")
+  for use in [3, 1, 2] { player.visit("line_total", use) }
+  player.visit("basket_total", keys: "")
+  expect player.accuse().1.contains("You opened 4 calls, and halving opened 5. You beat it!")
+  _ = player.press("d")
+  expect player.rows() == [
+    "basket_total $44.98 wrong 33 → 14",
+    "line_total 3 $9.00 right 14 → 9",
+    "line_total 1 $13.50 right 9 → 6",
+    "line_total 2 $22.48 right 6 → 1",
+  ]
+
+  _ = player.press(escape)
+  _ = player.press("c")
+  expect player.app == App.new(3)
+  report = player.accuse().1
+  expect player.read("d").contains("You opened nothing.") and player.rows().is_empty()
+  expect player.read("\r").contains("You opened nothing.") and player.read(escape) == report
+}
+
+test "spare openings count towards a proof" {
+  var player = Player.new(1415)
+  player.visit("delivery_fee")
+  player.visit("express_fee", keys: "{down}\r{down}\r{up}")
+  expect player.accuse().1.contains("You opened 3 calls, and halving opened 4. You beat it!")
+  _ = player.press("d")
+  expect player.rows() == [
+    "delivery_fee $10.60 right 34 → 23",
+    "percent_of 3 $3.00 wrong spare",
+    "round_cents 3 $3.00 right spare",
+  ]
+}
+
+test "the checkout's proof is the calls that it made" {
+  (keys, closed, score, last_row) = each(
+    (
+      "",
+      "1 call of its proof is closed.",
+      "2 calls, and halving opened 5. You hadn't proved it.",
+      "not opened",
+    ),
+    ("\r", "were right. You get", "3 calls, and halving opened 5. You beat it!", "right 24 → 1"),
+  )
+  var player = Player.new(9)
+  for name in ["sales_tax", "delivery_fee"] { player.visit(name) }
+  player.visit("goods_total", keys: keys)
+  player.visit("checkout", keys: "")
+  (question, report) = player.accuse()
+  expect question.contains(closed) and report.contains("You found it.") and report.contains(score)
+  _ = player.press("d")
+  expect player.rows() == [
+    "sales_tax $4.71 right 40 → 36",
+    "delivery_fee $9.40 right 36 → 24",
+    "goods_total $49.43 {last_row}",
+  ]
+}
+
+fn Player.open_everything(edit self) { _ = @press("{down}\r".repeat(@app.work.call_count() - 1)) }
+
+test "a long debrief scrolls, and Escape returns to the tree as it was" {
+  var player = Player.new(3)
+  player.open_everything()
+  player.visit("line_weight", 2, "ay")
+  tree = player.press(escape)
+  _ = player.press("d")
+  expect chosen(player.press(down.repeat(43))) == "round_cents 8 $3.34 right spare"
+  rows = player.rows()
+  expect rows.size == 44 and rows.count(row => row.ends_with(" spare")) == 39
+  expect rows.filter(row => not row.ends_with(" spare")) == [
+    "goods_total $66.81 right 45 → 17",
+    "delivery_fee $9.00 wrong 17 → 12",
+    "parcel_weight 4900 g wrong 12 → 5",
+    "line_weight 1 800 g right 5 → 4",
+    "line_weight 2 1750 g wrong 4 → 1",
+  ]
+  expect player.press(escape).runs() == tree.runs()
+  expect call_pane_words(tree).contains("line_weight · use 2 of 4")
+}
+
+test "both footers offer the debrief, but only after the accusation" {
+  var app = App.new(3)
+  expect not words(press(edit app, "")).contains("debrief")
+  expect words(press(edit app, "ay"), (3, 77)).contains("d debrief q quit")
+  expect words(press(edit app, escape)).ends_with("d debrief / search b rules ? help q quit")
+}
+
+test "on any screen, she can choose any row and go to it, from the verdict or the tree" {
+  var player = Player.new(3, each((80, 24), (79, 23), (40, 10), (20, 6), (10, 3)))
+  way_in = each("vd", "d")
+  player.open_everything()
+  _ = player.press("ay{escape}")
+  for row in 0..44 {
+    _ = player.press("{way_in}{down.repeat(row + 1)}{if row < 43 { up } else { "" }}\r")
+    expect player.app.selected == row + 1 and player.app.dialog is none
+  }
+}

@@ -1,0 +1,43 @@
+// Her own search, an opening at a time.
+part of view
+
+fn debrief_dialog(edit app: App) {
+  rows = app.debrief_rows()
+  ui.dialog("debrief", "Debrief", width: :fixed(76), height: :percent(90), () => {
+    if rows.is_empty() {
+      ui.label("You opened nothing.")
+      ui.spacer()
+      ui.label("escape back", style: faint)
+    } else {
+      app.debrief.row =
+        ui.list("rows", rows.size, app.debrief.row, row => debrief_row(app.work, rows[row]))
+      if ui.is_pressed(:enter) { app.go_to(rows[app.debrief.row].at) }
+      ui.label("↑↓ choose  enter go there  escape back", style: faint)
+    }
+
+    if ui.is_pressed(:escape) { app.dialog = app.debrief.came_from }
+  })
+}
+
+fn debrief_row(work: Investigation, row: Row) {
+  (actual, right) = both_results(work, row.at)
+  ui.row(gap: 2, () => {
+    ui.label(name_and_use(work, row.at), width: :fixed(15))
+    ui.label(wording.value(actual, work.routine(row.at).unit), align: :right, width: :fixed(7))
+    if row.step is some(step) {
+      ui.label(if actual == right { "right" } else { "wrong" }, style: result_style(work, row.at))
+      change = if step.is_spare() { "spare" } else { "{step.before.size} → {step.after.size}" }
+      ui.label(change, align: :right, width: :fixed(7))
+    } else {
+      ui.label("not opened")
+    }
+  })
+}
+
+// A function that has several uses is followed by the number of this one.
+fn name_and_use(work: Investigation, at: Size) -> Text {
+  routine = work.routine(at)
+  calls = work.uses_of(routine)
+  place = calls.find(at) else panic("a call is a use of its own function")
+  if calls.size == 1 { "{routine.name}" } else { "{routine.name} {place + 1}" }
+}
