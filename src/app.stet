@@ -109,10 +109,11 @@ pub fn App.review(edit self) {
   @go_to(if outcome.verdict is :guilty { outcome.accused } else { outcome.halving.accused })
 }
 
-pub fn App.debrief_rows(self) -> List<debrief.Row> { debrief.rows(@work) }
+pub fn App.debrief_rows(self) -> List<debrief.Row> { debrief.rows(@work, @marks) }
 
 pub fn App.start_debrief(edit self) {
-  @debrief = Debrief { came_from: @dialog }
+  first_mistake = @debrief_rows().find_where(row => row.mistaken_mark is not none)
+  @debrief = Debrief { row: first_mistake else 0, came_from: @dialog }
   @dialog = :debrief
 }
 

@@ -67,16 +67,51 @@ test "an opening that's no longer of a suspect is spare" {
   player.visit("sales_tax")
   player.visit("line_weight", 2, "")
   expect player.accuse().1.contains("Halving wins this one.")
-  _ = player.press("d")
+  expect player.read("d").contains("7 openings, 2 spare, 0 mistaken marks, 1 hint ")
   expect player.rows() == [
     "sales_tax $1.48 right 31 → 27",
     "tax_rate 5% right spare",
-    "delivery_fee $3.50 wrong 27 → 8",
+    "delivery_fee $3.50 wrong 27 → 8 hint",
     "goods_total $29.65 right spare",
     "parcel_weight 1950 g wrong 8 → 4",
     "line_weight 3 750 g right 4 → 3",
     "line_weight 2 700 g wrong 3 → 1",
   ]
+}
+
+fn after_mistaken_marks() -> Player {
+  var player = Player.new(1)
+  player.visit("goods_total", keys: "\rwr")
+  player.visit("delivery_fee", keys: "\rr")
+  player.visit("sales_tax", keys: "\rw")
+  (question, report) = player.accuse()
+  expect question.contains("2 calls of its proof are closed.") and report.contains("is innocent.")
+  player
+}
+
+test "the debrief points out the mistaken marks that stood, and starts on the first" {
+  var player = after_mistaken_marks()
+  expect chosen(player.press("d")).starts_with("delivery_fee")
+  expect player.read("").contains("3 openings, 1 spare, 2 mistaken marks, 0 hints")
+  expect player.rows() == [
+    "goods_total $29.65 right 31 → 13",
+    "delivery_fee $3.50 wrong 13 → 8 marked right",
+    "sales_tax $1.48 right spare marked wrong",
+  ]
+
+  _ = player.press(escape)
+  expect chosen(player.press("d\r")).contains("delivery_fee $3.50") and player.app.dialog is none
+}
+
+test "nothing that she does after the accusation changes the debrief" {
+  var player = after_mistaken_marks()
+  page = player.read("d")
+  _ = player.press("\r")
+  for name in ["delivery_fee", "goods_total", "postage"] {
+    player.visit(name, keys: "\r{each("r", "w", "h")}")
+  }
+
+  expect player.read("d") == page
 }
 
 test "a blind guess isn't proved, and the debrief lists its proof" {
@@ -86,7 +121,8 @@ test "a blind guess isn't proved, and the debrief lists its proof" {
   (question, report) = player.accuse()
   expect question.contains("4 calls of its proof are closed.") and report.contains("You found it.")
   expect report.contains("You opened 0 calls, and halving opened 5. You hadn't proved it.")
-  expect not player.read("d").contains("opened nothing")
+  page = player.read("d")
+  expect page.contains("0 openings, 0 spare,") and not page.contains("opened nothing")
   expect player.rows() == [
     "basket_total $44.98 not opened",
     "line_total 1 $13.50 not opened",
@@ -161,7 +197,7 @@ test "a long debrief scrolls, and Escape returns to the tree as it was" {
   player.open_everything()
   player.visit("line_weight", 2, "ay")
   tree = player.press(escape)
-  _ = player.press("d")
+  expect player.read("d").contains("44 openings, 39 spare,")
   expect chosen(player.press(down.repeat(43))) == "round_cents 8 $3.34 right spare"
   rows = player.rows()
   expect rows.size == 44 and rows.count(row => row.ends_with(" spare")) == 39
@@ -174,6 +210,12 @@ test "a long debrief scrolls, and Escape returns to the tree as it was" {
   ]
   expect player.press(escape).runs() == tree.runs()
   expect call_pane_words(tree).contains("line_weight · use 2 of 4")
+}
+
+test "a mistaken mark far down the list is in view from the start" {
+  var player = Player.new(3)
+  player.open_everything()
+  expect chosen(player.press("hwayd")) == "round_cents 8 $3.34 right spare hint marked wrong"
 }
 
 test "both footers offer the debrief, but only after the accusation" {

@@ -4,6 +4,7 @@ part of view
 fn debrief_dialog(edit app: App) {
   rows = app.debrief_rows()
   ui.dialog("debrief", "Debrief", width: :fixed(76), height: :percent(90), () => {
+    ui.label(debrief_heading(rows), style: heading)
     if rows.is_empty() {
       ui.label("You opened nothing.")
       ui.spacer()
@@ -19,6 +20,15 @@ fn debrief_dialog(edit app: App) {
   })
 }
 
+fn debrief_heading(rows: [Row]) -> Text {
+  [
+    rows.count(row => row.step is not none).with_noun("opening", "openings"),
+    "{rows.count(row => row.step is some(step) and step.is_spare())} spare",
+    rows.count(row => row.mistaken_mark is not none).with_noun("mistaken mark", "mistaken marks"),
+    rows.count(row => row.has_hint).with_noun("hint", "hints"),
+  ].join(", ")
+}
+
 fn debrief_row(work: Investigation, row: Row) {
   (actual, right) = both_results(work, row.at)
   ui.row(gap: 2, () => {
@@ -31,6 +41,9 @@ fn debrief_row(work: Investigation, row: Row) {
     } else {
       ui.label("not opened")
     }
+
+    if row.has_hint { ui.label("hint") }
+    if row.mistaken_mark is some(mark) { ui.label("marked {mark.name}", style: bad) }
   })
 }
 
