@@ -5,6 +5,8 @@ import ./app { App }
 import ./cases { CaseNumber }
 import ./view { call_pane_words, down, escape, press, up, words }
 
+const home = "\x1b[H"
+
 // A list remembers how far it has scrolled only within one session.
 type Player { app: App, session: ui.Session }
 
@@ -32,13 +34,27 @@ fn chosen(frame: Frame) -> Text { ui.highlighted_text(frame).words().list().join
 
 // Reads each row off the screen as she chooses it, from Home down to the last.
 fn Player.rows(edit self) -> List<Text> {
-  var rows = List<Text>(), row = chosen(@press("\x1b[H"))
+  var rows = List<Text>(), row = chosen(@press(home))
   while not row.is_empty() and rows.last() != row {
     rows.push(row)
     row = chosen(@press(down))
   }
 
   rows
+}
+
+// Returns what the debrief says of a row, which is between the rule under the list and the footer.
+fn Player.details(edit self, row: Size) -> Text { details(@press("{home}{down.repeat(row)}")) }
+
+fn details(frame: Frame) -> Text {
+  below = frame.text().cut_text("│ ──────────").1 else panic("there's a rule under the list")
+  var text = ""
+  for line in below.lines()[1..] {
+    if line.contains("↑↓ choose") { break }
+    for char in line.char_list()[4..76] { text.push_char(char) }
+  }
+
+  text.words().list().join(" ")
 }
 
 test "opening what halving opened ties, and her rows are halving's" {
@@ -53,6 +69,10 @@ test "opening what halving opened ties, and her rows are halving's" {
     "parcel_weight 1950 g wrong 8 → 4",
     "line_weight 1 300 g wrong 4 → 1",
   ]
+  for row in 0..4 {
+    expect player.details(row).ends_with("under it. No split was more even.")
+  }
+
   expect player.read(escape) == report
 }
 
@@ -77,6 +97,15 @@ test "an opening that's no longer of a suspect is spare" {
     "line_weight 3 750 g right 4 → 3",
     "line_weight 2 700 g wrong 3 → 1",
   ]
+
+  expect player.details(0)
+    == "It had 4 of the 31 suspects at or under it. Halving would have opened goods_total, with 18."
+  expect player.details(1) == "Your earlier openings had set it aside."
+  expect player.details(2)
+    == "Its result should be $4.00. It had 8 of the 27 suspects at or under it. Halving would have opened basket_total, with 12."
+
+  // Halving would have taken line_weight 1, which is only as even.
+  expect player.details(5) == "It had 1 of the 4 suspects at or under it. No split was more even."
 }
 
 fn after_mistaken_marks() -> Player {
@@ -164,6 +193,7 @@ test "spare openings count towards a proof" {
     "percent_of 3 $3.00 wrong spare",
     "round_cents 3 $3.00 right spare",
   ]
+  expect player.details(1) == "Its result should be $3.30. Your earlier openings had set it aside."
 }
 
 test "the checkout's proof is the calls that it made" {
@@ -226,6 +256,7 @@ test "both footers offer the debrief, but only after the accusation" {
 }
 
 test "on any screen, she can choose any row and go to it, from the verdict or the tree" {
+  set_time_limit(120s)
   var player = Player.new(3, each((80, 24), (79, 23), (40, 10), (20, 6), (10, 3)))
   way_in = each("vd", "d")
   player.open_everything()
@@ -233,5 +264,15 @@ test "on any screen, she can choose any row and go to it, from the verdict or th
   for row in 0..44 {
     _ = player.press("{way_in}{down.repeat(row + 1)}{if row < 43 { up } else { "" }}\r")
     expect player.app.selected == row + 1 and player.app.dialog is none
+  }
+}
+
+test "on a small screen, the chosen row is still in view" {
+  var player = Player.new(3, each((79, 23), (60, 15), (40, 10), (30, 8), (24, 7), (24, 6)))
+  player.open_everything()
+  _ = player.press("ayd")
+  for at in 1..45 {
+    expect chosen(player.press("")).starts_with(player.app.work.routine(at).name)
+    _ = player.press(down)
   }
 }

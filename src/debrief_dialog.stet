@@ -12,7 +12,15 @@ fn debrief_dialog(edit app: App) {
     } else {
       app.debrief.row =
         ui.list("rows", rows.size, app.debrief.row, row => debrief_row(app.work, rows[row]))
-      if ui.is_pressed(:enter) { app.go_to(rows[app.debrief.row].at) }
+      chosen = rows[app.debrief.row]
+
+      // The details take a share of the height, so that a short screen still has room for the list.
+      ui.column(height: :percent(25), () => {
+        ui.separator()
+        row_details(app.work, chosen)
+      })
+
+      if ui.is_pressed(:enter) { app.go_to(chosen.at) }
       ui.label("↑↓ choose  enter go there  escape back", style: faint)
     }
 
@@ -45,6 +53,20 @@ fn debrief_row(work: Investigation, row: Row) {
     if row.has_hint { ui.label("hint") }
     if row.mistaken_mark is some(mark) { ui.label("marked {mark.name}", style: bad) }
   })
+}
+
+fn row_details(work: Investigation, row: Row) {
+  (actual, right) = both_results(work, row.at)
+  if actual != right {
+    ui.text("Its result should be {wording.value(right, work.routine(row.at).unit)}.", style: bad)
+  }
+
+  step = row.step else return ui.text("It's part of your accusation's proof, and it was closed.")
+  if step.is_spare() { return ui.text("Your earlier openings had set it aside.") }
+
+  ui.text("It had {step.opened.suspects} of the {step.before.size} suspects at or under it.")
+  better = step.better else return ui.text("No split was more even.")
+  ui.text("Halving would have opened {name_and_use(work, better.at)}, with {better.suspects}.")
 }
 
 // A function that has several uses is followed by the number of this one.
