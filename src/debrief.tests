@@ -5,7 +5,7 @@ import ./app { App }
 import ./cases { CaseNumber }
 import ./view { call_pane_words, down, escape, press, up, words }
 
-const home = "\x1b[H"
+pub const home = "\x1b[H"
 
 // A list remembers how far it has scrolled only within one session.
 type Player { app: App, session: ui.Session }
@@ -30,7 +30,7 @@ fn Player.read(edit self, keys: Str) -> Text { words(@press(keys), (3, 77)) }
 // Returns the question about the selected call, and the verdict on it.
 fn Player.accuse(edit self) -> (Text, Text) { (words(@press("a"), (16, 64)), @read("y")) }
 
-fn chosen(frame: Frame) -> Text { ui.highlighted_text(frame).words().list().join(" ") }
+pub fn chosen(frame: Frame) -> Text { ui.highlighted_text(frame).words().list().join(" ") }
 
 // Reads each row off the screen as she chooses it, from Home down to the last.
 fn Player.rows(edit self) -> List<Text> {
@@ -46,7 +46,7 @@ fn Player.rows(edit self) -> List<Text> {
 // Returns what the debrief says of a row, which is between the rule under the list and the footer.
 fn Player.details(edit self, row: Size) -> Text { details(@press("{home}{down.repeat(row)}")) }
 
-fn details(frame: Frame) -> Text {
+pub fn details(frame: Frame) -> Text {
   below = frame.text().cut_text("│ ──────────").1 else panic("there's a rule under the list")
   var text = ""
   for line in below.lines()[1..] {

@@ -25,7 +25,7 @@ fn first_case_with(fault: Fault) -> CaseNumber {
   panic("every fault is in some case")
 }
 
-fn name(call: Call) -> Str { call.request.routine().name }
+pub fn name(call: Call) -> Str { call.request.routine().name }
 
 fn amount(call: Call, number: Int) -> Text {
   match call.request.routine() {
@@ -37,15 +37,15 @@ fn amount(call: Call, number: Int) -> Text {
   }
 }
 
-fn returned(call: Call) -> Text { amount(call, call.result) }
+pub fn returned(call: Call) -> Text { amount(call, call.result) }
 
-fn due(call: Call) -> Text { amount(call, model.right_result(call.request)) }
+pub fn due(call: Call) -> Text { amount(call, model.right_result(call.request)) }
 
-fn is_wrong(call: Call) -> Bool { call.result != model.right_result(call.request) }
+pub fn is_wrong(call: Call) -> Bool { call.result != model.right_result(call.request) }
 
 fn made_by(calls: [Call], at: Size) -> List<Call> { calls.filter(call => call.parent == at) }
 
-fn is_guilty(calls: [Call], at: Size) -> Bool {
+pub fn is_guilty(calls: [Call], at: Size) -> Bool {
   is_wrong(calls[at]) and not made_by(calls, at).any(call => is_wrong(call))
 }
 

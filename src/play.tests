@@ -1,11 +1,16 @@
 // Plays generated games on the screen, and on a plain model of the rules in NOTES.md. After each
-// move, the two have to agree on what she has paid and on what's left to suspect.
+// move, the two have to agree on what she has paid and on what's left to suspect. At the end, they
+// have to agree on what she proved, and on each row of the debrief.
 import random
 import ./app { App }
 import ./cases { Case, CaseNumber }
+import ./debrief
+import ./display { due, is_guilty, is_wrong, name, returned }
+import ./halving
 import ./marks { Mark }
+import ./replay { Step }
 import ./tree { Call, root }
-import ./view { call_pane_words, press, set_aside, words }
+import ./view { call_pane_words, down, press, set_aside, words }
 
 table Key   | typed: Str {
   open      | "\r"
@@ -57,6 +62,101 @@ fn Game.suspects(self) -> List<Size> {
   })
 }
 
+fn Game.closed_proof(self, accused: Size) -> List<Size> {
+  List.filled_by(@calls.size, at => Size(at)).filter(at => {
+    (at == accused or @calls[at].parent == accused) and at != root and not @opened.has(at)
+  })
+}
+
+// Returns what the verdict says between the two counts and halving's steps.
+fn Game.remark(self, accused: Size, halving_count: Int) -> Str {
+  if not is_guilty(@calls, accused) { return "" }
+  if not @closed_proof(accused).is_empty() { return " You hadn't proved it." }
+  if @opened.size < halving_count { return " You beat it!" }
+  if @opened.size == halving_count { " A tie." } else { " Halving wins this one." }
+}
+
+fn Game.title(self, at: Size) -> Text {
+  called = name(@calls[at])
+  if @calls.count(call => name(call) == called) == 1 { return called }
+  "{called} {@calls[..at].count(call => name(call) == called) + 1}"
+}
+
+fn Game.truth(self, at: Size) -> Mark {
+  if is_wrong(@calls[at]) { :wrong } else { :right }
+}
+
+fn Game.is_misjudged(self, at: Size) -> Bool { @marks.has(at) and @marks[at] != @truth(at) }
+
+// Returns a call's row in the debrief, and its details. A closed call has no step.
+fn Game.debrief_row(self, at: Size, step: Step?) -> (Text, Text) {
+  var row = "{@title(at)} {returned(@calls[at])}"
+  var details = if is_wrong(@calls[at]) { "Its result should be {due(@calls[at])}. " } else { "" }
+  taken = step
+    else return (
+      "{row} not opened",
+      "{details}It's part of your accusation's proof, and it was closed.",
+    )
+
+  if taken.before.has(at) {
+    row.add(" {@truth(at).name} {taken.before.size} → {taken.after.size}")
+    details.add(
+      "It had {taken.opened.suspects} of the {taken.before.size} suspects at or under it. "
+    )
+    details.add(match taken.better {
+      some(better) => "Halving would have opened {@title(better.at)}, with {better.suspects}."
+      none => "No split was more even."
+    })
+  } else {
+    row.add(" {@truth(at).name} spare")
+    details.add("Your earlier openings had set it aside.")
+  }
+
+  if @hinted.has(at) { row.add(" hint") }
+  if @is_misjudged(at) { row.add(" marked {@marks[at].name}") }
+  (row, details)
+}
+
+fn expect_ending_agrees(take app: App, game: Game, accused: Size) {
+  var ending = app
+  ending.selected = accused
+  closed = game.closed_proof(accused)
+  warning = match closed.size {
+    0 => ""
+    1 => " 1 call of its proof is closed."
+    else => " {closed.size} calls of its proof are closed."
+  }
+
+  expect words(press(edit ending, "a"), (16, 64)).contains("were right.{warning} You get one")
+  count = halving.solve(game.calls).openings.size
+  expect words(press(edit ending, "y"), (3, 77))
+    .contains("and halving opened {count}.{game.remark(accused, count)} Halving opens")
+
+  openings = game.opened.keys()
+  steps = replay.plain_steps(game.calls, openings)
+  var rows = steps.map(step => game.debrief_row(step.opened.at, step))
+  if is_guilty(game.calls, accused) { rows.append(closed.map(at => game.debrief_row(at, none))) }
+
+  frame = press(edit ending, "d")
+  spare = steps.count(step => not step.before.has(step.opened.at))
+  mistakes =
+    openings.count(at => game.is_misjudged(at)).with_noun("mistaken mark", "mistaken marks")
+  hints = game.hinted.size.with_noun("hint", "hints")
+  expect words(frame, (3, 77)).contains(
+    " {openings.size.with_noun("opening", "openings")}, {spare} spare, {mistakes}, {hints} "
+  )
+  expect words(frame).contains("You opened nothing.") == rows.is_empty()
+  if rows.is_empty() { return }
+
+  expect debrief.chosen(frame) == rows[openings.find_where(at => game.is_misjudged(at)) else 0].0
+
+  // One ↓ too many shows that there's no further row.
+  for place in 0..=rows.size {
+    shown = press(edit ending, if place == 0 { debrief.home } else { down })
+    expect (debrief.chosen(shown), debrief.details(shown)) == rows[min(place, rows.size - 1)]
+  }
+}
+
 fn expect_game_agrees(number: CaseNumber, moves: [Move]) {
   var app = App.new(number), game = Game { calls: Case.numbered(number).calls }
   for move in moves {
@@ -91,6 +191,10 @@ fn expect_game_agrees(number: CaseNumber, moves: [Move]) {
     " with {game.hinted.size.with_noun("hint", "hints")}"
   }
 
+  for accused in [app.selected, halving.solve(game.calls).accused] {
+    expect_ending_agrees(app, game, accused)
+  }
+
   expect words(press(edit app, "ay"), (3, 77)).contains("You opened {calls}{hints}, and")
 }
 
@@ -118,4 +222,22 @@ test "so does one with several hints, and wrong marks that are made from the bot
     Move { place: 31, keys: [:open, :hint, :right] },
     Move { place: 32, keys: [:search, :wander] },
   ])
+}
+
+// A hint and a mistaken mark make a row as long as it can be. Rows with the same function and use,
+// and results that are as wide, are laid out alike, so it draws just the first of each kind.
+test "in every case, nothing in a debrief's row or its details is cut off" {
+  set_time_limit(120s)
+  var kinds = Set<(Text, Size, Size)>()
+  for number in 1..=cases.case_count {
+    game = Game { calls: Case.numbered(number).calls }
+    for at in 1..game.calls.size {
+      kind = (game.title(at), returned(game.calls[at]).size, due(game.calls[at]).size)
+      if kinds.has(kind) { continue }
+      kinds.add(kind)
+
+      mistake: Key = if game.truth(at) is :wrong { :right } else { :wrong }
+      expect_game_agrees(number, [Move { place: u8(at), keys: [:open, :hint, mistake] }])
+    }
+  }
 }
