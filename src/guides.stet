@@ -2,8 +2,7 @@
 part of view
 
 const key_guide = [
-  ("↑ ↓", "move through the calls"),
-  ("← →", "go up to the caller, or down to the first call made"),
+  ("↑↓ ←→", "move through the calls, or go to the caller or first call made"),
   ("enter", "open the call, which counts as one opening"),
   ("r w", "mark its result right or wrong, to narrow the suspects"),
   ("h", "take a hint, which shows the right result of an open call"),
@@ -11,12 +10,13 @@ const key_guide = [
   ("/ n N", "search for a function, or go to its next or previous use"),
   ("tab", "switch panes, to scroll a call on a small screen"),
   ("a", "accuse the call"),
+  ("d", "after you accuse, see the debrief of what each opening showed"),
 ]
 
 fn help_dialog(edit app: App) {
   ui.dialog("help", "Find the Guilty Function", width: :fixed(76), gap: 1, () => {
     ui.text(
-      "One routine in this shop's checkout has been swapped for a faulty version. Find a guilty call: one that returned a wrong result, although all the calls it made were right."
+      "One routine in this shop's checkout has been swapped for a faulty version. Find a guilty call: one that returned a wrong result, although all the calls it made were right. Its proof is that call and each call it made. To beat or tie halving, open all its proof before you accuse."
     )
     ui.text(
       "Open a call, and check its result against its own inputs, even if those look wrong. Use as few openings as you can. A number such as (12) counts the suspects at or under a call, so try to halve them each time."

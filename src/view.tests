@@ -420,7 +420,12 @@ test "the rule book has every purpose, and costs no openings" {
 test "the help fits on a standard screen" {
   var app = App.new(3)
   page = words(press(edit app, "?"), (3, 77))
-  expect page.contains("One routine in") and page.contains("accuse the call enter play")
+  expect page.contains("One routine in") and page.contains("halve them each time. ↑↓ ←→ move")
+  expect page.contains("Its proof is that call and each call it made. To beat or tie")
+  expect page.contains("open all its proof before you accuse. Open a call")
+  expect page.contains(
+    "accuse the call d after you accuse, see the debrief of what each opening showed enter play q quit"
+  )
   _ = press(edit app, "\r")
   expect app == App.new(3)
 }
