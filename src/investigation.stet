@@ -5,7 +5,7 @@ import ./faults { Fault }
 import ./halving { Findings, Solution }
 import ./replay { Step }
 import ./routines { Request, Routine }
-import ./tree { root }
+import ./tree { Call, root }
 import ./verdict { Verdict }
 
 // `openings` lists the calls that she has opened, in order, and `hints` those whose right results
@@ -28,6 +28,20 @@ pub type Investigation {
       reached.guilty_calls.has(at) == verdict.is_guilty(@case.calls, at)
     }
   }
+  // She beats halving or ties with it only if she was right, and had opened all of the proof.
+  claim if @outcome is some(reached) {
+    (reached.standing is :missed) == not verdict.is_guilty(@case.calls, reached.accused)
+      and (reached.standing is :won | :tied | :lost)
+        == has_proved(@case.calls, @openings, reached.accused)
+  }
+  claim if @outcome is some(reached) {
+    match reached.standing {
+      :won => @openings.size < reached.halving.openings.size
+      :tied => @openings.size == reached.halving.openings.size
+      :lost => @openings.size > reached.halving.openings.size
+      :missed | :unproved => true
+    }
+  }
   // The case never changes, and an opening or a hint is never taken off her count.
   claim every method {
     @case == old @case and @openings.starts_with(old @openings) and @hints.starts_with(old @hints)
@@ -36,6 +50,12 @@ pub type Investigation {
   claim every method {
     if old @outcome is not none { self == old self }
   }
+
+spec fn has_proved(calls: [Call], openings: [Size], accused: Size) -> Bool {
+  verdict.is_guilty(calls, accused) and every at, call in calls {
+    if at == accused or call.parent == accused { at == root or openings.has(at) }
+  }
+}
 
 pub data Outcome {
   accused: Size,
@@ -137,6 +157,14 @@ fn Investigation.is_answered(self, at: Size) -> Bool {
 // A call's proof is that call and each call that it made. Returns those that she hasn't opened
 // herself, in the tree's order, so the accusation doesn't change the answer.
 pub fn Investigation.closed_proof(self, at: Size) -> List<Size> {
+  require at < @call_count()
+  claim every other: Size {
+    result.has(other)
+      == (root < other < @case.calls.size
+        and (other == at or @case.calls[other].parent == at)
+        and not @openings.has(other))
+  }
+
   ([at] + @calls_made_by(at)).filter(call => call != root and not @openings.has(call))
 }
 
@@ -169,6 +197,13 @@ pub fn Investigation.accuse(edit self, at: Size) {
     and reached.verdict == verdict.judge(@case.calls, at)
     and reached.halving == halving.solve(@case.calls)
   claim @openings == old @openings and @hints == old @hints
+
+  // Opening just what halving opened, in any order, and accusing its call, ties.
+  claim if @outcome is some(reached) and at == reached.halving.accused {
+    if is_permutation(@openings, reached.halving.openings.map(opening => opening.at)) {
+      reached.standing is :tied
+    }
+  }
 
   (judgment, solution) = (verdict.judge(@case.calls, at), halving.solve(@case.calls))
   difference = (@openings.size - solution.openings.size).sign()

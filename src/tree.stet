@@ -18,8 +18,12 @@ fn is_tree(calls: [Call]) -> Bool {
 }
 
 pub fn positions(calls: [Call], is_wanted: fn(Call) -> Bool) -> List<Size> {
+  claim every at: Size { result.has(at) == (at < calls.size and is_wanted(calls[at])) }
+
   var found = List<Size>()
   for at, call in calls {
+    invariant every other: Size { found.has(other) == (other < at and is_wanted(calls[other])) }
+
     if is_wanted(call) { found.push(at) }
   }
 
