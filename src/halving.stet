@@ -84,6 +84,31 @@ pub proof fn some_suspect_is_guilty(calls: Tree, findings: Findings, counts: [In
   prove counts[last] > 0 and verdict.is_guilty(calls, last)
 }
 
+// More findings leave no more suspects, if their wrong call was a suspect already.
+pub proof fn suspects_never_rise(
+  calls: Tree,
+  earlier: Findings,
+  later: Findings,
+  before: [Int],
+  after: [Int],
+  end: Int,
+) {
+  require before.size == calls.size, after.size == calls.size, 0 <= end <= calls.size
+  require counts_every_suspect(calls.map(call => call.parent), earlier, before)
+  require counts_only_suspects(calls.map(call => call.parent), later, after)
+  require later.wrong < calls.size, before[later.wrong] > 0
+  require every at in earlier.right { later.right.has(at) }
+  claim every at in 0..end {
+    if after[at] > 0 { before[at] > 0 }
+  }
+
+  claim after[..end].count(count => count > 0) <= before[..end].count(count => count > 0)
+
+  if end > 0 {
+    suspects_never_rise(calls, earlier, later, before, after, end - 1)
+  }
+}
+
 // How far apart the two sides are, if `count` of the suspects are on one of them.
 pub fn imbalance(total: Int, count: Int) -> Int { (total - 2 * count).abs() }
 

@@ -42,6 +42,11 @@ pub type Investigation {
       :missed | :unproved => true
     }
   }
+  // The debrief's steps are her openings. Each leaves a guilty suspect, and no more than it found.
+  claim if @outcome is some(reached) {
+    reached.steps.map(step => step.opened.at) == @openings
+      and replay.is_sound(@case.calls, reached.steps)
+  }
   // The case never changes, and an opening or a hint is never taken off her count.
   claim every method {
     @case == old @case and @openings.starts_with(old @openings) and @hints.starts_with(old @hints)
