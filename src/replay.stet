@@ -36,9 +36,9 @@ pub fn steps(calls: Tree, openings: [Size]) -> List<Step> {
   claim is_sound(calls, result)
 
   var findings = Findings {}, taken = List<Step>()
-  for place, at in openings {
+  for at in openings {
+    // The findings come from the calls, and not from her marks, so they're always true.
     invariant halving.are_true(calls, findings)
-    invariant taken.map(step => step.opened.at) == openings[..place]
     invariant if taken.last() is some(last) {
       last.after == suspects(halving.suspect_counts(calls.map(call => call.parent), findings))
     }

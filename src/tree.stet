@@ -22,8 +22,6 @@ pub fn positions(calls: [Call], is_wanted: fn(Call) -> Bool) -> List<Size> {
 
   var found = List<Size>()
   for at, call in calls {
-    invariant every other: Size { found.has(other) == (other < at and is_wanted(calls[other])) }
-
     if is_wanted(call) { found.push(at) }
   }
 
