@@ -248,6 +248,15 @@ test "a mistaken mark far down the list is in view from the start" {
   expect chosen(player.press("hwayd")) == "round_cents 8 $3.34 right spare hint marked wrong"
 }
 
+test "Enter brings the call into view in the tree, whichever pane had the focus" {
+  var player = Player.new(3)
+  player.open_everything()
+  _ = player.press("{home}{each("", "\t")}ayd{down.repeat(43)}")
+  tree = player.press("\r")
+  expect words(tree, (0, 36)).contains("percent_of $3.34 round_cents $3.34")
+  expect call_pane_words(tree).contains("round_cents · use 8 of 8")
+}
+
 test "both footers offer the debrief, but only after the accusation" {
   var app = App.new(3)
   expect not words(press(edit app, "")).contains("debrief")

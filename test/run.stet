@@ -41,6 +41,12 @@ fn main() {
   // Find the second line_weight, open it and accuse it.
   terminal.add("\r/line_w\x1b[B\r\ray".bytes)
   wait_for(terminal, edit screen, "You opened 2 calls, and halving opened 5. You beat it!")
+
+  // The debrief's second row is that call, and Enter goes to it in the tree.
+  terminal.add("d\x1b[B".bytes)
+  wait_for(terminal, edit screen, "It had 1 of the 17 suspects at or under it.")
+  terminal.add("\r".bytes)
+  wait_for(terminal, edit screen, "◀ This call is guilty.")
   terminal.add("q".bytes)
 
   // Read to the end, since it can't end while the terminal's buffer is full.
