@@ -5,6 +5,10 @@ Open them, check inputs against results, and accuse the one that returned a wron
 all the calls it made were right. Then see how your number of openings compares with a strategy
 that halves the suspects each time.
 
+To beat halving or tie with it, you have to prove your accusation: before you accuse, open the call
+and each call that it made. Afterwards, the debrief goes through your own openings. It shows what
+each did to the suspects, which were spare, and which results you marked mistakenly.
+
     stet build
     tmp/main        # a random case
     tmp/main 3      # case 3 of 9,999, which is the same for everyone in a class
@@ -23,6 +27,7 @@ It's best on a screen of at least 80 by 24.
 | Tab | Switches panes, to scroll a call on a small screen |
 | a, then y | Accuses the call |
 | Escape | Closes the verdict, and selects the call that you convicted, or else the one that halving found |
+| d | Shows the debrief, once you've accused. ↑ ↓ choose a row, Enter goes to its call, and Escape goes back |
 | c, v | Starts the next case, or shows the verdict again, once you've accused |
 | ?, q | Shows the help, or quits |
 
@@ -43,6 +48,12 @@ Here a result is right if the healthy routines return it for the same inputs.
 - Halving never goes on forever, and the call that it ends at is guilty. Its count includes that
   call, unless it's the checkout, and each call which that one made. It never counts the checkout,
   or any call twice.
+- You beat halving, tie or lose to it exactly when your accusation is right and all of its proof was
+  open, and the two counts decide which. Opening just what halving opened, in any order, and
+  accusing its call, ties. The sentence that's shown for each outcome is only tested.
+- The debrief's steps are your openings, in order. Each leaves a guilty call among the suspects, and
+  their number never rises. Just which suspects a step leaves, and all else in the debrief, is only
+  tested.
 - Opening a closed call adds one to your count. Opening it again, a hint and the accusation add none.
 - The record of your work on a case never loses an opening or a hint, and can't change once you've
   accused. That the game keeps the same record until the next case is only tested.
@@ -69,6 +80,10 @@ On every one of the 9,999 cases:
 - Every call above the one that you're shown after a wrong accusation returned a wrong result too.
 - On a screen of 80 by 24, a search shows all of an open use's inputs, on one row if they fit. Of
   the uses of a routine whose inputs and results are as wide, just one is drawn.
+- With the calls opened in one random order, the debrief's suspects, spare openings and more even
+  splits agree with a plain version. Halving's own openings get halving's counts.
+- On a screen of 80 by 24, nothing is cut off in the verdict on the checkout, or in a debrief's row
+  or its details. Of the rows with the same function, use and width of result, just one is drawn.
 - The number still gives the same fault, order, calls and values, by a saved checksum.
 
 On some cases:
@@ -80,6 +95,9 @@ On some cases:
 - The results and verdicts that are drawn are the run's own, for every call of one case for each
   fault.
 - The counts of openings, hints and suspects agree with a plain model of the game, in random play.
+  So do the question's count of closed calls, the verdict's remark, and the debrief's heading, rows,
+  details and first choice.
+- The debrief's chosen row stays in view. On a small screen, you can still go to any row.
 - The chosen use in a search is wholly in view, whether you move by arrows, pages or the mouse. On a
   small screen, you can still go to any use.
 - The other keys, searching and the wording of inputs work as described.
