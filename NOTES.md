@@ -1,7 +1,11 @@
 # Notes
 
 ## Open questions about the spec
-None.
+- Should the debrief judge an opening that has no hint, before she accuses? It's meant to be the
+  same screen as afterwards, but its "right" or "wrong", suspects, spare openings and mistaken marks
+  would then be a free hint for every open call, against rule 6. For now rule 6 wins, and the
+  debrief holds back just what depends on such a call. It could count by her marks instead, as the
+  tree does, but then rule 13 would fail after a mistaken mark.
 
 ## Rules that must always hold
 1. My accusation is right exactly when that call returned a wrong result and all the calls it made
@@ -28,6 +32,8 @@ None.
     what halving opened, and accusing its call, always ties.
 13. After every step of my debrief, a guilty call is among the suspects left, and their number never
     rises.
+14. Looking at the debrief is free. My openings, hints, marks and verdict, and the debrief that I get
+    once I've accused, are what they would have been if I hadn't looked.
 
 ## Other rules
 - A case is offered even if its tree's shape points at the fault. Noticing a missing call is good
@@ -61,15 +67,21 @@ None.
   isn't a suspect, whether it's guilty or not, says "Your marks set it aside. If they're true, a
   guilty call is among the suspects that are left." That includes one above the call that she marked
   wrong, which has no count of suspects.
-- Once she has accused, d opens the debrief, from the verdict or the tree. It has a row for each
-  opening, in her order: the function, its use if there are several, its result, "right" or "wrong",
-  and the suspects before and after.
+- d opens the debrief from the tree at any time, and from the verdict. The tree's footer offers it
+  only once she has accused. It has a row for each opening so far, in her order: the function, its
+  use if there are several, its result, "right" or "wrong", and the suspects before and after.
 - The debrief counts suspects by the truth, whatever she marked. Every call starts as one. Opening a
   wrong suspect leaves only the suspects at or under it, and opening a right one removes those.
 - Opening a call that's no longer a suspect changes nothing, even if it's wrong. Its row says
   "spare" in place of the suspects. It still counts as an opening, and towards a proof.
 - A row says "hint" if she took one for that call, and "marked right" or "marked wrong" if that mark
-  was mistaken and stood when she accused.
+  is mistaken and still stands. Until she accuses, it ends with her present mark, ✓ or ✗, if any.
+- Until she accuses, an opening with no hint has "?" in place of "right" or "wrong", and its mark is
+  never called mistaken. If it was a suspect, the number after it is "?" too, unless it split them
+  exactly in half. Each later row then has "? → ?", hint or no hint, unless it's spare however the
+  openings with no hint turn out. The details say why. A hint that she takes later fills these in.
+- While any opening is unjudged in that way, the heading ends with "(going by hints)". It counts only
+  the spare openings and mistaken marks that the rows show.
 - After a right accusation, the debrief ends with a "not opened" row for each closed call of its
   proof, in the tree's order, with just its function, use and result.
 - For the chosen row, the debrief gives the right result if the call was wrong. For a spare opening,
@@ -78,8 +90,9 @@ None.
   taken an earlier call that's as even, or else halving's call and its number of them.
 - The debrief's heading counts her openings, spare openings, mistaken marks and hints. With no rows,
   it says that she opened nothing, and Enter does nothing.
-- Each time, the debrief starts on the first row with a mistaken mark, or else the first row. Enter
-  selects the chosen row's call in the tree, and Escape returns to where she pressed d.
+- Until she accuses, the debrief starts on her latest opening each time. Afterwards, it starts on the
+  first row with a mistaken mark, or else the first row. Enter selects the chosen row's call in the
+  tree, and Escape returns to where she pressed d.
 - On a screen of 80 by 24, nothing in a debrief's row, its details, the verdict or the help is cut
   off. On a smaller one she can still choose any row and go to it.
 - The next case is the next number, with a clean record, and case 1 follows 9,999. Nothing is saved
