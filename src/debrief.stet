@@ -8,7 +8,7 @@ pub data Row { at: Size, step: Step? = none, has_hint: Bool = false, mistaken_ma
 
 pub fn rows(work: Investigation, marks: Marks) -> List<Row> {
   outcome = work.outcome else panic("the debrief follows an accusation")
-  opened = outcome.steps.map(step => {
+  opened = work.steps().map(step => {
     at = step.opened.at
     Row { at, step, has_hint: work.hints.has(at), mistaken_mark: mistaken_mark(work, marks, at) }
   })

@@ -44,8 +44,7 @@ fn debrief_row(work: Investigation, row: Row) {
     ui.label(wording.value(actual, work.routine(row.at).unit), align: :right, width: :fixed(7))
     if row.step is some(step) {
       ui.label(if actual == right { "right" } else { "wrong" }, style: result_style(work, row.at))
-      change = if step.is_spare() { "spare" } else { "{step.before.size} → {step.after.size}" }
-      ui.label(change, align: :right, width: :fixed(7))
+      ui.label(suspects_change(step), align: :right, width: :fixed(7))
     } else {
       ui.label("not opened")
     }
@@ -53,6 +52,16 @@ fn debrief_row(work: Investigation, row: Row) {
     if row.has_hint { ui.label("hint") }
     if row.mistaken_mark is some(mark) { ui.label("marked {mark.name}", style: bad) }
   })
+}
+
+fn suspects_change(step: Step) -> Text {
+  if step.is_spare() { return "spare" }
+  before = step.before else return "? → ?"
+  if step.after is some(after) { return "{before.size} → {after.size}" }
+
+  // An even split leaves as many suspects whether the call is right or wrong.
+  half = step.opened.suspects
+  if 2 * half == before.size { "{before.size} → {half}" } else { "{before.size} → ?" }
 }
 
 fn row_details(work: Investigation, row: Row) {
@@ -64,7 +73,9 @@ fn row_details(work: Investigation, row: Row) {
   step = row.step else return ui.text("It's part of your accusation's proof, and it was closed.")
   if step.is_spare() { return ui.text("Your earlier openings had set it aside.") }
 
-  ui.text("It had {step.opened.suspects} of the {step.before.size} suspects at or under it.")
+  before = step.before
+    else return ui.text("Whether it was a suspect depends on an earlier opening with no hint.")
+  ui.text("It had {step.opened.suspects} of the {before.size} suspects at or under it.")
   better = step.better else return ui.text("No split was more even.")
   ui.text("Halving would have opened {name_and_use(work, better.at)}, with {better.suspects}.")
 }

@@ -42,11 +42,6 @@ pub type Investigation {
       :missed | :unproved => true
     }
   }
-  // The debrief's steps are her openings. Each leaves a guilty suspect, and no more than it found.
-  claim if @outcome is some(reached) {
-    reached.steps.map(step => step.opened.at) == @openings
-      and replay.is_sound(@case.calls, reached.steps)
-  }
   // The case never changes, and an opening or a hint is never taken off her count.
   claim every method {
     @case == old @case and @openings.starts_with(old @openings) and @hints.starts_with(old @hints)
@@ -69,7 +64,6 @@ pub data Outcome {
   guilty_calls: List<Size>,
   halving: Solution,
   standing: Standing,
-  steps: List<Step>,
 }
 
 // How she did against halving. The counts are compared only if she proved her accusation.
@@ -173,6 +167,19 @@ pub fn Investigation.closed_proof(self, at: Size) -> List<Size> {
   ([at] + @calls_made_by(at)).filter(call => call != root and not @openings.has(call))
 }
 
+// Replays her openings, by just the right results that she has been shown.
+pub fn Investigation.steps(self) -> List<Step> {
+  // The debrief's steps are her openings. Each leaves a guilty suspect, and no more than it found.
+  claim result.map(step => step.opened.at) == @openings and replay.is_sound(@case.calls, result)
+
+  // Nothing is held back once she has accused, or if she took a hint for each.
+  claim if @outcome is not none or @openings.all(at => @hints.has(at)) {
+    result.all(step => step.after is not none)
+  }
+
+  replay.steps(@case.calls, @openings, answered: @openings.filter(at => @is_answered(at)))
+}
+
 // Reveals the right result of a call that's open.
 pub fn Investigation.take_hint(edit self, at: Size) {
   require at < @call_count()
@@ -219,6 +226,5 @@ pub fn Investigation.accuse(edit self, at: Size) {
     guilty_calls: verdict.guilty_calls(@case.calls),
     halving: solution,
     standing: standing(judgment is :guilty, @closed_proof(at).is_empty(), difference),
-    steps: replay.steps(@case.calls, @openings),
   }
 }

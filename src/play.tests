@@ -98,11 +98,10 @@ fn Game.debrief_row(self, at: Size, step: Step?) -> (Text, Text) {
       "{details}It's part of your accusation's proof, and it was closed.",
     )
 
-  if taken.before.has(at) {
-    row.add(" {@truth(at).name} {taken.before.size} → {taken.after.size}")
-    details.add(
-      "It had {taken.opened.suspects} of the {taken.before.size} suspects at or under it. "
-    )
+  (some(before), some(after)) = (taken.before, taken.after) else panic("she has accused")
+  if before.has(at) {
+    row.add(" {@truth(at).name} {before.size} → {after.size}")
+    details.add("It had {taken.opened.suspects} of the {before.size} suspects at or under it. ")
     details.add(match taken.better {
       some(better) => "Halving would have opened {@title(better.at)}, with {better.suspects}."
       none => "No split was more even."
@@ -133,12 +132,12 @@ fn expect_ending_agrees(take app: App, game: Game, accused: Size) {
     .contains("and halving opened {count}.{game.remark(accused, count)} Halving opens")
 
   openings = game.opened.keys()
-  steps = replay.plain_steps(game.calls, openings)
+  steps = replay.plain_steps(game.calls, openings, openings)
   var rows = steps.map(step => game.debrief_row(step.opened.at, step))
   if is_guilty(game.calls, accused) { rows.append(closed.map(at => game.debrief_row(at, none))) }
 
   frame = press(edit ending, "d")
-  spare = steps.count(step => not step.before.has(step.opened.at))
+  spare = steps.count(step => step.before is some(before) and not before.has(step.opened.at))
   mistakes =
     openings.count(at => game.is_misjudged(at)).with_noun("mistaken mark", "mistaken marks")
   hints = game.hinted.size.with_noun("hint", "hints")

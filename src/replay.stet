@@ -7,20 +7,26 @@ import ./verdict
 // A call, and the number of suspects at or under it.
 pub data Split { at: Size, suspects: Int }
 
-// One opening, with the suspects before and after it.
+// One opening, with the suspects before and after it. Either is none if it depends on a result that
+// she hasn't been told is right or wrong. With no `before`, the splits suppose that it was a
+// suspect, unless it can't have been.
 pub data Step {
   opened: Split,
-  before: List<Size>,
-  after: List<Size>,
+  before: List<Size>?,
+  after: List<Size>?,
   better: Split?,  // what halving would have opened, if hers was a suspect and less even
 }
 
-// A spare opening is of a call that was no longer a suspect.
+// A spare opening is of a call that's known not to have been a suspect any longer.
 pub fn Step.is_spare(self) -> Bool { @opened.suspects == 0 }
 
 // A step leaves a guilty call among the suspects, and their number doesn't rise.
 spec fn is_sound_step(calls: [Call], step: Step) -> Bool {
-  step.after.size <= step.before.size and any at in step.after { verdict.is_guilty(calls, at) }
+  if step.after is some(after) {
+    step.before is some(before)
+      and after.size <= before.size
+      and any at in after { verdict.is_guilty(calls, at) }
+  }
 }
 
 // Nor can it rise between steps, since each starts with the suspects that the last one left.
@@ -30,45 +36,49 @@ pub spec fn is_sound(calls: [Call], taken: [Step]) -> Bool {
   }
 }
 
-pub fn steps(calls: Tree, openings: [Size]) -> List<Step> {
+// `answered` lists the calls that she has been told are right or wrong. It follows any other
+// suspect both ways, so it keeps the findings for each way that those could turn out.
+pub fn steps(calls: Tree, openings: [Size], answered: [Size]) -> List<Step> {
   require calls[root].is_wrong()
   claim result.map(step => step.opened.at) == openings
   claim is_sound(calls, result)
+  claim if openings.all(at => answered.has(at)) { result.all(step => step.after is not none) }
 
-  var findings = Findings {}, taken = List<Step>()
+  var possible: List<Findings> = [Findings {}], taken = List<Step>()
   for at in openings {
-    // The findings come from the calls, and not from her marks, so they're always true.
-    invariant halving.are_true(calls, findings)
-    invariant if taken.last() is some(last) {
-      last.after == suspects(halving.suspect_counts(calls.map(call => call.parent), findings))
-    }
-
-    taken.push(take_step(calls, edit findings, at))
+    is_wrong: Bool? = if answered.has(at) { calls[at].is_wrong() } else { none }
+    taken.push(take_step(calls, edit possible, at, is_wrong))
   }
 
   taken
 }
 
-fn take_step(calls: Tree, edit findings: Findings, at: Size) -> Step {
-  proved require halving.are_true(calls, findings)
-  claim halving.are_true(calls, findings) and result.opened.at == at
-  claim result.before
-    == suspects(halving.suspect_counts(calls.map(call => call.parent), old findings))
-  claim result.after == suspects(halving.suspect_counts(calls.map(call => call.parent), findings))
-  claim is_sound_step(calls, result)
-
+fn take_step(calls: Tree, edit possible: List<Findings>, at: Size, answer: Bool?) -> Step {
   parents = calls.map(call => call.parent)
-  counts = halving.suspect_counts(parents, findings)
-  (opened, before) = (Split { at, suspects: counts[at] }, suspects(counts))
-  proof halving.some_suspect_is_guilty(calls, findings, counts)
-  if opened.suspects == 0 { return Step { opened, before, after: before, better: none } }
+  before = known_suspects(parents, possible)
 
-  better = better_split(parents, findings, counts, at)
-  findings.add(at, calls[at].is_wrong())
-  left = halving.suspect_counts(parents, findings)
-  proof halving.some_suspect_is_guilty(calls, findings, left)
-  proof halving.suspects_never_rise(calls, old findings, findings, counts, left, calls.size)
-  Step { opened, before, after: suspects(left), better }
+  // The two ways that a suspect can turn out share no suspects, so there's at most one of these.
+  way = possible.find_where(findings => halving.suspect_counts(parents, findings)[at] > 0)
+    else return Step { opened: Split { at, suspects: 0 }, before, after: before, better: none }
+
+  counts = halving.suspect_counts(parents, possible[way])
+  better = better_split(parents, possible[way], counts, at)
+  if answer is some(is_wrong) {
+    possible[way].add(at, is_wrong)
+  } else {
+    var if_right = possible[way]
+    if_right.add(at, is_wrong: false)
+    possible[way].add(at, is_wrong: true)
+    possible.push(if_right)
+  }
+
+  opened = Split { at, suspects: counts[at] }
+  Step { opened, before, after: known_suspects(parents, possible), better }
+}
+
+fn known_suspects(parents: [Size?], possible: [Findings]) -> List<Size>? {
+  [findings] = possible else return none
+  suspects(halving.suspect_counts(parents, findings))
 }
 
 fn suspects(counts: [Int]) -> List<Size> {

@@ -5,6 +5,7 @@ import ./app { App, Suspects }
 import ./debrief { Row }
 import ./halving { Opening }
 import ./investigation { Investigation, Outcome, Sight, Standing }
+import ./replay { Step }
 import ./routines { Routine }
 import ./tree { root }
 import ./wording
