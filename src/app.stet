@@ -112,8 +112,16 @@ pub fn App.review(edit self) {
 pub fn App.debrief_rows(self) -> List<debrief.Row> { debrief.rows(@work, @marks) }
 
 pub fn App.start_debrief(edit self) {
-  first_mistake = @debrief_rows().find_where(row => row.mistaken_mark is not none)
-  @debrief = Debrief { row: first_mistake else 0, came_from: @dialog }
+  // Looking is free.
+  claim @work == old @work and @marks == old @marks and @selected == old @selected
+
+  start = if @work.outcome is none {
+    Size.of(@work.openings.size - 1)
+  } else {
+    @debrief_rows().find_where(row => row.mistaken_mark is not none)
+  }
+
+  @debrief = Debrief { row: start else 0, came_from: @dialog }
   @dialog = :debrief
 }
 

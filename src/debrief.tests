@@ -145,7 +145,6 @@ test "nothing that she does after the accusation changes the debrief" {
 
 test "a blind guess isn't proved, and the debrief lists its proof" {
   var player = Player.new(2)
-  expect player.press("").runs() == player.press("d").runs() and player.app == App.new(2)
   player.visit("basket_total", keys: "")
   (question, report) = player.accuse()
   expect question.contains("4 calls of its proof are closed.") and report.contains("You found it.")
@@ -284,4 +283,94 @@ test "on a small screen, the chosen row is still in view" {
     expect chosen(player.press("")).starts_with(player.app.work.routine(at).name)
     _ = player.press(down)
   }
+}
+
+test "before she opens anything, the debrief says so, and Enter doesn't reach the tree" {
+  var player = Player.new(1)
+  tree = player.press(down)
+  page = player.read("d")
+  expect page.contains("You opened nothing.") and player.read("\r") == page
+  expect player.press(escape).runs() == tree.runs()
+  expect call_pane_words(tree).contains(" goods_total Closed.")
+  expect words(tree).contains("Openings: 0")
+}
+
+test "during a case, the debrief starts on her latest opening, and Enter goes to a row's call" {
+  var player = Player.new(1)
+  for name in ["goods_total", "delivery_fee"] { player.visit(name, keys: "\rh") }
+  frame = player.press("d")
+  expect chosen(frame) == "delivery_fee $3.50 wrong 13 → 8 hint"
+  expect details(frame).starts_with("Its result should be $4.00.")
+  expect player.rows()
+    == ["goods_total $29.65 right 31 → 13 hint", "delivery_fee $3.50 wrong 13 → 8 hint"]
+
+  tree = player.press("{up}\r")
+  expect player.app.dialog is none and call_pane_words(tree).contains(" goods_total Purpose")
+  expect words(tree).contains("Openings: 2")
+}
+
+test "looking after each opening changes neither the verdict nor where the debrief then starts" {
+  var player = Player.new(1)
+  for name in ["goods_total", "delivery_fee", "parcel_weight", "line_weight"] {
+    player.visit(name, keys: "\rh")
+    expect chosen(player.press("d")).starts_with(name)
+    _ = player.press(escape)
+  }
+
+  expect player.accuse().1.contains("You opened 4 calls with 4 hints, and halving opened 4. A tie.")
+  expect chosen(player.press("d")).starts_with("goods_total")
+}
+
+test "her latest opening is in view, however long the list is" {
+  var player = Player.new(3)
+  _ = player.press("{down}\rh".repeat(44))
+  expect player.read("d").contains("44 openings, 39 spare, 0 mistaken marks, 44 hints ")
+  expect chosen(player.press("")) == "round_cents 8 $3.34 right spare hint"
+  tree = player.press("{up.repeat(43)}\r")
+  expect player.app.dialog is none and call_pane_words(tree).contains(" goods_total Purpose")
+  expect chosen(player.press("d")) == "round_cents 8 $3.34 right spare hint"
+}
+
+test "an opening with no hint isn't judged, and nor is what depends on it, until she takes one" {
+  var player = Player.new(1)
+  player.visit("goods_total", keys: "\rh")
+  player.visit("basket_total")
+  player.visit("delivery_fee")
+  player.visit("parcel_weight", keys: "\rh")
+  player.visit("member_saving", keys: "\rh")
+  expect player.read("d")
+    .contains("5 openings, 2 spare, 0 mistaken marks, 3 hints (going by hints)")
+  expect player.rows() == [
+    "goods_total $29.65 right 31 → 13 hint",
+    "basket_total $32.95 ? spare",
+    "delivery_fee $3.50 ? 13 → ?",
+    "parcel_weight 1950 g wrong ? → ? hint",
+    "member_saving $3.30 right spare hint",
+  ]
+  expect player.details(2)
+    == "A hint, or your accusation, will show whether its result is right. It had 8 of the 13 suspects at or under it. No split was more even."
+  expect player.details(3)
+    .ends_with(" g. Whether it was a suspect depends on an earlier opening with no hint.")
+
+  _ = player.press(escape)
+  player.visit("delivery_fee", keys: "hd")
+  expect player.rows()[2..4]
+    == ["delivery_fee $3.50 wrong 13 → 8 hint", "parcel_weight 1950 g wrong 8 → 4 hint"]
+}
+
+test "an even split has its count with no hint, since that's the same either way" {
+  var player = Player.new(1)
+  player.visit("delivery_fee", keys: "\rh")
+  player.visit("parcel_weight")
+  expect chosen(player.press("d")) == "parcel_weight 1950 g ? 8 → 4"
+}
+
+test "d opens no debrief from the help, the rule book, a search or the question" {
+  var player = Player.new(1)
+  player.visit("goods_total")
+  page = player.press(each("?", "b", "a"))
+  expect player.press("d").runs() == page.runs()
+  _ = player.press(escape)
+  _ = player.press("/d")
+  expect player.app.dialog == :search and player.app.search.text == "d"
 }

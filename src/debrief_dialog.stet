@@ -4,7 +4,7 @@ part of view
 fn debrief_dialog(edit app: App) {
   rows = app.debrief_rows()
   ui.dialog("debrief", "Debrief", width: :fixed(76), height: :percent(90), () => {
-    ui.label(debrief_heading(rows), style: heading)
+    ui.label(debrief_heading(app.work, rows), style: heading)
     if rows.is_empty() {
       ui.label("You opened nothing.")
       ui.spacer()
@@ -28,22 +28,33 @@ fn debrief_dialog(edit app: App) {
   })
 }
 
-fn debrief_heading(rows: [Row]) -> Text {
-  [
+fn debrief_heading(work: Investigation, rows: [Row]) -> Text {
+  counts = [
     rows.count(row => row.step is not none).with_noun("opening", "openings"),
     "{rows.count(row => row.step is some(step) and step.is_spare())} spare",
     rows.count(row => row.mistaken_mark is not none).with_noun("mistaken mark", "mistaken marks"),
     rows.count(row => row.has_hint).with_noun("hint", "hints"),
   ].join(", ")
+
+  // A count of 0 mistaken marks mustn't seem to vouch for marks that weren't checked.
+  is_partial = rows.any(row => row_results(work, row).1 is none)
+  if is_partial { "{counts} (going by hints)" } else { counts }
+}
+
+// Returns a row's result, and the right one if she has been shown that.
+fn row_results(work: Investigation, row: Row) -> (Int, Int?) {
+  sight = work.look(row.at) else panic("she opened the call, or the case is over")
+  (sight.result, sight.right_result)
 }
 
 fn debrief_row(work: Investigation, row: Row) {
-  (actual, right) = both_results(work, row.at)
+  (actual, right) = row_results(work, row)
   ui.row(gap: 2, () => {
     ui.label(name_and_use(work, row.at), width: :fixed(15))
     ui.label(wording.value(actual, work.routine(row.at).unit), align: :right, width: :fixed(7))
     if row.step is some(step) {
-      ui.label(if actual == right { "right" } else { "wrong" }, style: result_style(work, row.at))
+      finding = if right is none { "?" } else if right == actual { "right" } else { "wrong" }
+      ui.label(finding, style: result_style(work, row.at), width: :fixed(5))
       ui.label(suspects_change(step), align: :right, width: :fixed(7))
     } else {
       ui.label("not opened")
@@ -65,9 +76,13 @@ fn suspects_change(step: Step) -> Text {
 }
 
 fn row_details(work: Investigation, row: Row) {
-  (actual, right) = both_results(work, row.at)
-  if actual != right {
-    ui.text("Its result should be {wording.value(right, work.routine(row.at).unit)}.", style: bad)
+  (actual, right) = row_results(work, row)
+  if right is none {
+    ui.text("A hint, or your accusation, will show whether its result is right.")
+  }
+
+  if right is some(due) and due != actual {
+    ui.text("Its result should be {wording.value(due, work.routine(row.at).unit)}.", style: bad)
   }
 
   step = row.step else return ui.text("It's part of your accusation's proof, and it was closed.")

@@ -68,6 +68,7 @@ fn shortcuts(edit app: App) {
     if ui.is_pressed(:char('w'), help: "wrong") { app.mark(:wrong) }
     if ui.is_pressed(:char('h')) { app.work.take_hint(app.selected) }
     if ui.is_pressed(:char('a'), help: "accuse") { app.dialog = :accusation }
+    if ui.is_pressed(:char('d')) { app.start_debrief() }  // The footer has no room for it.
   } else {
     if ui.is_pressed(:char('c'), help: "next case") { app.next_case() }
     if ui.is_pressed(:char('v'), help: "verdict") { app.dialog = :report }

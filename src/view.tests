@@ -222,6 +222,7 @@ test "q quits from the tree, the help and the verdict, and only those offer it" 
     ("b", false),
     ("a", false),
     ("/", false),
+    ("d", false),
     ("ayd", false),
   )
   var app = App.new(3), session = ui.Session.new((80, 24))
