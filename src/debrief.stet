@@ -4,12 +4,24 @@ import ./marks { Mark, Marks }
 import ./replay { Step }
 
 // A row with no `step` is for a call of her accusation's proof that she hadn't opened.
-pub data Row { at: Size, step: Step? = none, has_hint: Bool = false, mistaken_mark: Mark? = none }
+pub data Row {
+  at: Size,
+  step: Step? = none,
+  has_hint: Bool = false,
+  mistaken_mark: Mark? = none,
+  present_mark: Mark? = none,  // only until she accuses
+}
 
 pub fn rows(work: Investigation, marks: Marks) -> List<Row> {
   opened = work.steps().map(step => {
     at = step.opened.at
-    Row { at, step, has_hint: work.hints.has(at), mistaken_mark: mistaken_mark(work, marks, at) }
+    Row {
+      at,
+      step,
+      has_hint: work.hints.has(at),
+      mistaken_mark: mistaken_mark(work, marks, at),
+      present_mark: if work.outcome is none { marks.get(at) } else { none },
+    }
   })
 
   outcome = work.outcome else return opened

@@ -374,3 +374,42 @@ test "d opens no debrief from the help, the rule book, a search or the question"
   _ = player.press("/d")
   expect player.app.dialog == :search and player.app.search.text == "d"
 }
+
+test "during a case, a row ends with her mark" {
+  var player = Player.new(1)
+  player.visit("sales_tax", keys: "\rh")
+  player.visit("tax_rate", keys: "\rhr")
+  expect player.read("d").contains("2 openings, 1 spare, 0 mistaken marks, 2 hints sales_tax")
+  expect player.rows() == ["sales_tax $1.48 right 31 → 27 hint", "tax_rate 5% right spare hint ✓"]
+  expect player.details(0).ends_with("Halving would have opened goods_total, with 18.")
+}
+
+test "a row's mark goes when she rubs it out, and when she accuses" {
+  var player = Player.new(2)
+  player.visit("basket_total", keys: "\rhwd")
+  expect player.rows() == ["basket_total $44.98 wrong 33 → 14 hint ✗"]
+  _ = player.press(escape)
+  expect chosen(player.press("wd")) == "basket_total $44.98 wrong 33 → 14 hint"
+  _ = player.press(escape)
+  _ = player.press("wayd")
+  expect player.rows() == [
+    "basket_total $44.98 wrong 33 → 14 hint",
+    "line_total 1 $13.50 not opened",
+    "line_total 2 $22.48 not opened",
+    "line_total 3 $9.00 not opened",
+  ]
+}
+
+test "during a case, a mark is called mistaken only once she has taken the call's hint" {
+  var player = Player.new(1)
+  player.visit("delivery_fee", keys: "\rr")
+  player.visit("sales_tax")
+  expect player.read("d")
+    .contains("2 openings, 0 spare, 0 mistaken marks, 0 hints (going by hints)")
+  expect player.rows() == ["delivery_fee $3.50 ? 31 → ? ✓", "sales_tax $1.48 ? ? → ?"]
+
+  _ = player.press("{home}\r")
+  expect chosen(player.press("hd")) == "sales_tax $1.48 ? spare"
+  expect player.read("").contains("2 openings, 1 spare, 1 mistaken mark, 1 hint (going by hints)")
+  expect player.rows()[0] == "delivery_fee $3.50 wrong 31 → 8 hint marked right ✓"
+}

@@ -62,6 +62,9 @@ fn debrief_row(work: Investigation, row: Row) {
 
     if row.has_hint { ui.label("hint") }
     if row.mistaken_mark is some(mark) { ui.label("marked {mark.name}", style: bad) }
+    if row.present_mark is some(mark) {
+      ui.label(mark.symbol, style: if mark is :right { good } else { bad })
+    }
   })
 }
 
