@@ -10,7 +10,7 @@ const key_guide = [
   ("/ n N", "search for a function, or go to its next or previous use"),
   ("tab", "switch panes, to scroll a call on a small screen"),
   ("a", "accuse the call"),
-  ("d", "after you accuse, see the debrief of what each opening showed"),
+  ("d", "see the debrief of your openings, during a case or after it"),
 ]
 
 fn help_dialog(edit app: App) {

@@ -425,7 +425,7 @@ test "the help fits on a standard screen" {
   expect page.contains("Its proof is that call and each call it made. To beat or tie")
   expect page.contains("open all its proof before you accuse. Open a call")
   expect page.contains(
-    "accuse the call d after you accuse, see the debrief of what each opening showed enter play q quit"
+    "accuse the call d see the debrief of your openings, during a case or after it enter play q quit"
   )
   _ = press(edit app, "\r")
   expect app == App.new(3)
