@@ -1,6 +1,6 @@
 // Plays generated games on the screen, and on a plain model of the rules in NOTES.md. After each
-// move, the two have to agree on what she has paid and on what's left to suspect. At the end, they
-// have to agree on what she proved, and on each row of the debrief.
+// move, the two have to agree on what she has paid, on what's left to suspect and on each row of
+// the debrief. At the end, they have to agree on what she proved, and on the debrief again.
 import random
 import ./app { App }
 import ./cases { Case, CaseNumber }
@@ -20,6 +20,7 @@ table Key   | typed: Str {
   search    | "/\r"
   rule_book | "bb"
   help      | "?\r"
+  debrief   | "d\x1b[A\x1b"
   call_off  | "an"
   wander    | "\x1b[Dn\x1b[CN"
 }
@@ -34,6 +35,7 @@ data Game {
   opened: Set<Size> = Set(),
   hinted: Set<Size> = Set(),
   marks: Map<Size, Mark> = Map(),
+  is_over: Bool = false,
 }
 
 fn Game.press(edit self, at: Size, key: Key) {
@@ -86,33 +88,53 @@ fn Game.truth(self, at: Size) -> Mark {
   if is_wrong(@calls[at]) { :wrong } else { :right }
 }
 
-fn Game.is_misjudged(self, at: Size) -> Bool { @marks.has(at) and @marks[at] != @truth(at) }
+fn Game.is_judged(self, at: Size) -> Bool { @is_over or @hinted.has(at) }
+
+fn Game.is_misjudged(self, at: Size) -> Bool {
+  @is_judged(at) and @marks.has(at) and @marks[at] != @truth(at)
+}
 
 // Returns a call's row in the debrief, and its details. A closed call has no step.
 fn Game.debrief_row(self, at: Size, step: Step?) -> (Text, Text) {
   var row = "{@title(at)} {returned(@calls[at])}"
-  var details = if is_wrong(@calls[at]) { "Its result should be {due(@calls[at])}. " } else { "" }
+  var details = if not @is_judged(at) {
+    "A hint, or your accusation, will show whether its result is right. "
+  } else if is_wrong(@calls[at]) {
+    "Its result should be {due(@calls[at])}. "
+  } else {
+    ""
+  }
+
   taken = step
     else return (
       "{row} not opened",
       "{details}It's part of your accusation's proof, and it was closed.",
     )
 
-  (some(before), some(after)) = (taken.before, taken.after) else panic("she has accused")
-  if before.has(at) {
-    row.add(" {@truth(at).name} {before.size} → {after.size}")
-    details.add("It had {taken.opened.suspects} of the {before.size} suspects at or under it. ")
+  row.add(if @is_judged(at) { " {@truth(at).name}" } else { " ?" })
+  under = taken.opened.suspects
+  if under == 0 {
+    row.add(" spare")
+    details.add("Your earlier openings had set it aside.")
+  } else if taken.before is some(before) {
+    left = taken.after?.size else if under == before.size - under { under } else { none }
+    row.add(" {before.size} → {left.map(count => "{count}") else "?"}")
+    details.add("It had {under} of the {before.size} suspects at or under it. ")
     details.add(match taken.better {
       some(better) => "Halving would have opened {@title(better.at)}, with {better.suspects}."
       none => "No split was more even."
     })
   } else {
-    row.add(" {@truth(at).name} spare")
-    details.add("Your earlier openings had set it aside.")
+    row.add(" ? → ?")
+    details.add("Whether it was a suspect depends on an earlier opening with no hint.")
   }
 
   if @hinted.has(at) { row.add(" hint") }
   if @is_misjudged(at) { row.add(" marked {@marks[at].name}") }
+  if not @is_over and @marks.has(at) {
+    row.add(if @marks[at] is :right { " ✓" } else { " ✗" })
+  }
+
   (row, details)
 }
 
@@ -131,27 +153,35 @@ fn expect_ending_agrees(take app: App, game: Game, accused: Size) {
   expect words(press(edit ending, "y"), (3, 77))
     .contains("and halving opened {count}.{game.remark(accused, count)} Halving opens")
 
-  openings = game.opened.keys()
-  steps = replay.plain_steps(game.calls, openings, openings)
-  var rows = steps.map(step => game.debrief_row(step.opened.at, step))
-  if is_guilty(game.calls, accused) { rows.append(closed.map(at => game.debrief_row(at, none))) }
+  not_opened = if is_guilty(game.calls, accused) { closed } else { [] }
+  expect_debrief_agrees(ending, Game { ..game, is_over: true }, not_opened)
+}
 
-  frame = press(edit ending, "d")
-  spare = steps.count(step => step.before is some(before) and not before.has(step.opened.at))
+fn expect_debrief_agrees(take app: App, game: Game, not_opened: [Size]) {
+  var looking = app
+  openings = game.opened.keys()
+  steps = replay.plain_steps(game.calls, openings, openings.filter(at => game.is_judged(at)))
+  rows = steps.map(step => game.debrief_row(step.opened.at, step))
+    + not_opened.map(at => game.debrief_row(at, none))
+
+  frame = press(edit looking, "d")
+  spare = steps.count(step => step.opened.suspects == 0)
   mistakes =
     openings.count(at => game.is_misjudged(at)).with_noun("mistaken mark", "mistaken marks")
   hints = game.hinted.size.with_noun("hint", "hints")
   expect words(frame, (3, 77)).contains(
     " {openings.size.with_noun("opening", "openings")}, {spare} spare, {mistakes}, {hints} "
   )
+  expect words(frame).contains(" (going by hints) ") == openings.any(at => not game.is_judged(at))
   expect words(frame).contains("You opened nothing.") == rows.is_empty()
   if rows.is_empty() { return }
 
-  expect debrief.chosen(frame) == rows[openings.find_where(at => game.is_misjudged(at)) else 0].0
+  first_mistake = openings.find_where(at => game.is_misjudged(at)) else 0
+  expect debrief.chosen(frame) == rows[if game.is_over { first_mistake } else { rows.size - 1 }].0
 
   // One ↓ too many shows that there's no further row.
   for place in 0..=rows.size {
-    shown = press(edit ending, if place == 0 { debrief.home } else { down })
+    shown = press(edit looking, if place == 0 { debrief.home } else { down })
     expect (debrief.chosen(shown), debrief.details(shown)) == rows[min(place, rows.size - 1)]
   }
 }
@@ -181,6 +211,8 @@ fn expect_game_agrees(number: CaseNumber, moves: [Move]) {
       expect call_pane_words(frame).contains("wrong, that leaves {under} suspect")
       expect call_pane_words(frame).contains("right, that leaves {suspects.size - under}.")
     }
+
+    expect_debrief_agrees(app, game, not_opened: [])
   }
 
   calls = game.opened.size.with_noun("call", "calls")
@@ -223,8 +255,9 @@ test "so does one with several hints, and wrong marks that are made from the bot
   ])
 }
 
-// A hint and a mistaken mark make a row as long as it can be. Rows with the same function and use,
-// and results that are as wide, are laid out alike, so it draws just the first of each kind.
+// A hint and a mistaken mark make a row as long as it can be, and it has other details before the
+// hint. Rows with the same function and use, and results that are as wide, are laid out alike, so
+// it draws just the first of each kind.
 test "in every case, nothing in a debrief's row or its details is cut off" {
   set_time_limit(120s)
   var kinds = Set<(Text, Size, Size)>()
@@ -236,7 +269,10 @@ test "in every case, nothing in a debrief's row or its details is cut off" {
       kinds.add(kind)
 
       mistake: Key = if game.truth(at) is :wrong { :right } else { :wrong }
-      expect_game_agrees(number, [Move { place: u8(at), keys: [:open, :hint, mistake] }])
+      expect_game_agrees(number, [
+        Move { place: u8(at), keys: [:open] },
+        Move { place: u8(at), keys: [:hint, mistake] },
+      ])
     }
   }
 }
