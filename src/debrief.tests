@@ -1,4 +1,5 @@
 // Plays the debrief on the screen.
+import random
 import extra/term_ui as ui
 import extra/tui { Frame }
 import ./app { App }
@@ -412,4 +413,42 @@ test "during a case, a mark is called mistaken only once she has taken the call'
   expect chosen(player.press("hd")) == "sales_tax $1.48 ? spare"
   expect player.read("").contains("2 openings, 1 spare, 1 mistaken mark, 1 hint (going by hints)")
   expect player.rows()[0] == "delivery_fee $3.50 wrong 31 → 8 hint marked right ✓"
+}
+
+// Both play in one session, since a look could also leave a list scrolled or a pane focused.
+test "a student who keeps looking ends with the same case and debrief as one who never does" {
+  set_time_limit(120s)
+  number = each(1..=6)
+  var looker = Player.new(number), other = Player.new(number), rng = random.new(number)
+  for _ in 0..25 {
+    keys = "{down}\r{["", "h", "r", "w", "hr", "hw"][rng.below(6)]}"
+    _ = looker.press("{keys}d")
+    _ = looker.press("{up.repeat(rng.below(4))}{["", "r", "w", "h", " ", "a", "d"][rng.below(7)]}")
+    expect looker.press(escape).runs() == other.press(keys).runs()
+    expect looker.app.work == other.app.work and looker.app.marks == other.app.marks
+  }
+
+  for keys in ["a", "y", "d", down, "\r", "d"] {
+    expect looker.press(keys).runs() == other.press(keys).runs()
+  }
+
+  expect looker.app == other.app
+}
+
+test "during a case, her latest opening is in view on a small screen, and she can go to any row" {
+  set_time_limit(120s)
+  var player = Player.new(3, each((80, 24), (79, 23), (40, 10), (24, 6)))
+  player.open_everything()
+  for back in [0, 1, 20, 43] {
+    expect chosen(player.press("d")).starts_with("round_cents")
+    _ = player.press("{up.repeat(back)}\r")
+    expect player.app.selected == 44 - back and player.app.dialog is none
+  }
+}
+
+test "the longest heading isn't cut off" {
+  var player = Player.new(2102)
+  _ = player.press("{down}\rhw".repeat(50))
+  expect player.read("{down}\rd").contains(" mistaken marks, 50 hints (going by hints) ")
+  expect player.read("").contains("51 openings, ")
 }

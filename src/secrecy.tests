@@ -102,6 +102,22 @@ test "an opening, a mark or a hint gives away nothing about any other call" {
   })
 }
 
+// With no hints, all of them, or any share between, and in an order that leaves some spare.
+test "the debrief gives away nothing about an opening that has no hint" {
+  set_time_limit(120s)
+  number = each(1..=4)
+  share = each(0.0, 0.5, 0.8, 1.0)
+  expect_twin_looks_the_same(number, (80, 24), (edit student) => {
+    var rng = random.new(number)
+    for _ in 0..10 {
+      student.go_to(rng.below(student.app.work.call_count()))
+      student.press("\r{if rng.chance(share) { "h" } else { "" }}{["", "r", "w"][rng.below(3)]}d")
+      expect student.app.dialog == :debrief
+      for _ in 0..student.app.work.openings.size { student.press(view.up) }
+    }
+  })
+}
+
 type Step = go_to(u8) | choose(u8)
 type Steps = List<Step> where it.size <= 60
 

@@ -34,13 +34,24 @@ fn main() {
   terminal.add("\r\x1b[B\r".bytes)
   wait_for(terminal, edit screen, "Openings: 1")
 
+  // The debrief doesn't judge that call until she takes its hint.
+  terminal.add("d".bytes)
+  wait_for(terminal, edit screen, "45 → ?")
+  terminal.add("\rhd".bytes)
+  wait_for(terminal, edit screen, "45 → 17  hint")
+  terminal.add("\r".bytes)
+
   // The checkout has the most inputs, and a search shows the last of them.
   terminal.add("/checkout".bytes)
   wait_for(terminal, edit screen, "│   zone local, express delivery")
 
   // Find the second line_weight, open it and accuse it.
   terminal.add("\r/line_w\x1b[B\r\ray".bytes)
-  wait_for(terminal, edit screen, "You opened 2 calls, and halving opened 5. You beat it!")
+  wait_for(
+    terminal,
+    edit screen,
+    "You opened 2 calls with 1 hint, and halving opened 5. You beat it!",
+  )
 
   // The debrief's second row is that call, and Enter goes to it in the tree.
   terminal.add("d\x1b[B".bytes)
