@@ -45,7 +45,16 @@ pub fn steps(calls: Tree, openings: [Size], answered: [Size]) -> List<Step> {
   claim if openings.all(at => answered.has(at)) { result.all(step => step.after is not none) }
 
   var possible: List<Findings> = [Findings {}], taken = List<Step>()
-  for at in openings {
+  for place, at in openings {
+    // The answers come from the calls, and not from her marks, so a lone way is always the true
+    // one.
+    invariant has_true_findings(calls, possible)
+    invariant if openings[..place].all(other => answered.has(other)) { possible.size == 1 }
+    invariant if possible.size == 1 { taken.all(step => step.after is not none) }
+    invariant if taken.last() is some(last) {
+      last.after == known_suspects(calls.map(call => call.parent), possible)
+    }
+
     is_wrong: Bool? = if answered.has(at) { calls[at].is_wrong() } else { none }
     taken.push(take_step(calls, edit possible, at, is_wrong))
   }
@@ -53,9 +62,25 @@ pub fn steps(calls: Tree, openings: [Size], answered: [Size]) -> List<Step> {
   taken
 }
 
+spec fn has_true_findings(calls: [Call], possible: [Findings]) -> Bool {
+  possible.size > 1 or (possible.size == 1 and halving.are_true(calls, possible[0]))
+}
+
 fn take_step(calls: Tree, edit possible: List<Findings>, at: Size, answer: Bool?) -> Step {
+  proved require has_true_findings(calls, possible)
+  proved require if answer is some(is_wrong) { is_wrong == verdict.is_wrong(calls, at) }
+  claim has_true_findings(calls, possible) and result.opened.at == at
+  claim possible.size >= old possible.size
+  claim if answer is not none { possible.size == old possible.size }
+  claim result.before == known_suspects(calls.map(call => call.parent), old possible)
+  claim result.after == known_suspects(calls.map(call => call.parent), possible)
+  claim is_sound_step(calls, result)
+
   parents = calls.map(call => call.parent)
   before = known_suspects(parents, possible)
+  proof if possible.size == 1 {
+    halving.some_suspect_is_guilty(calls, possible[0], halving.suspect_counts(parents, possible[0]))
+  }
 
   // The two ways that a suspect can turn out share no suspects, so there's at most one of these.
   way = possible.find_where(findings => halving.suspect_counts(parents, findings)[at] > 0)
@@ -70,6 +95,12 @@ fn take_step(calls: Tree, edit possible: List<Findings>, at: Size, answer: Bool?
     if_right.add(at, is_wrong: false)
     possible[way].add(at, is_wrong: true)
     possible.push(if_right)
+  }
+
+  proof if possible.size == 1 {
+    left = halving.suspect_counts(parents, possible[0])
+    halving.some_suspect_is_guilty(calls, possible[0], left)
+    halving.suspects_never_rise(calls, (old possible)[0], possible[0], counts, left, calls.size)
   }
 
   opened = Split { at, suspects: counts[at] }
