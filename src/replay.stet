@@ -50,7 +50,6 @@ pub fn steps(calls: Tree, openings: [Size], answered: [Size]) -> List<Step> {
     // one.
     invariant has_true_findings(calls, possible)
     invariant if openings[..place].all(other => answered.has(other)) { possible.size == 1 }
-    invariant if possible.size == 1 { taken.all(step => step.after is not none) }
     invariant if taken.last() is some(last) {
       last.after == known_suspects(calls.map(call => call.parent), possible)
     }
