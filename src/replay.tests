@@ -86,6 +86,9 @@ fn expect_discreet_replay(calls: Tree, edit rng: random.Rng) {
     if step.is_spare() { expect final.is_spare() }
     if step.before is not none { expect Step { ..step, after: final.after } == final }
     if step.after is not none { expect step == final }
+    if step.before?.size == 2 * step.opened.suspects {
+      expect final.after?.size == step.opened.suspects
+    }
   }
 
   // It says the same whichever of the other calls are wrong.
