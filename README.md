@@ -6,8 +6,12 @@ all the calls it made were right. Then see how your number of openings compares 
 that halves the suspects each time.
 
 To beat halving or tie with it, you have to prove your accusation: before you accuse, open the call
-and each call that it made. Afterwards, the debrief goes through your own openings. It shows what
-each did to the suspects, which were spare, and which results you marked mistakenly.
+and each call that it made. The debrief goes through your own openings. It shows what each did to
+the suspects, which were spare, and which results you marked mistakenly.
+
+You can look at the debrief during a case too, for free, and it then shows your marks. Until you
+accuse, it only judges the calls that you took hints for. It has a "?" for any other, and for a
+count of suspects that depends on one.
 
     stet build
     tmp/main        # a random case
@@ -27,7 +31,7 @@ It's best on a screen of at least 80 by 24.
 | Tab | Switches panes, to scroll a call on a small screen |
 | a, then y | Accuses the call |
 | Escape | Closes the verdict, and selects the call that you convicted, or else the one that halving found |
-| d | Shows the debrief, once you've accused. ↑ ↓ choose a row, Enter goes to its call, and Escape goes back |
+| d | Shows the debrief, during a case or after it. ↑ ↓ choose a row, Enter goes to its call, and Escape goes back |
 | c, v | Starts the next case, or shows the verdict again, once you've accused |
 | ?, q | Shows the help, or quits |
 
@@ -51,9 +55,12 @@ Here a result is right if the healthy routines return it for the same inputs.
 - You beat halving, tie or lose to it exactly when your accusation is right and all of its proof was
   open, and the two counts decide which. Opening just what halving opened, in any order, and
   accusing its call, ties. The sentence that's shown for each outcome is only tested.
-- The debrief's steps are your openings, in order. Each leaves a guilty call among the suspects, and
-  their number never rises. Just which suspects a step leaves, and all else in the debrief, is only
-  tested.
+- The debrief's steps are your openings, in order. Once you've accused, or if you took a hint for
+  each, every step has its suspects. A step that has them leaves a guilty call among them, and their
+  number never rises. Just which suspects a step leaves, what's held back during a case, and all
+  else in the debrief, is only tested.
+- Opening the debrief changes none of your openings, hints or marks, nor the selected call. That its
+  keys cost nothing either is only tested.
 - Opening a closed call adds one to your count. Opening it again, a hint and the accusation add none.
 - The record of your work on a case never loses an opening or a hint, and can't change once you've
   accused. That the game keeps the same record until the next case is only tested.
@@ -82,6 +89,9 @@ On every one of the 9,999 cases:
   the uses of a routine whose inputs and results are as wide, just one is drawn.
 - With the calls opened in one random order, the debrief's suspects, spare openings and more even
   splits agree with a plain version. Halving's own openings get halving's counts.
+- With hints for a random share of those calls, the steps agree with a plain version that tries both
+  answers for the others. They're the same whichever of the others are wrong, and the accusation
+  takes back nothing that they said.
 - On a screen of 80 by 24, nothing is cut off in the verdict on the checkout, or in a debrief's row
   or its details. Of the rows with the same function, use and width of result, just one is drawn.
 - The number still gives the same fault, order, calls and values, by a saved checksum.
@@ -91,12 +101,15 @@ On some cases:
 - Nothing is given away but the tree's names and shape. The same keys are played on a real case, and
   on a twin with another fault and other values wherever you haven't looked. Until the accusation,
   every screen has to be the same in both, down to its colors. This tries each key that the tree's
-  screen listens for at every call of two cases, and random play on random cases and screen sizes.
+  screen listens for at every call of two cases, each row of the debrief with and without hints, and
+  random play on random cases and screen sizes.
+- Looking at the debrief after every opening leaves you with the same tree, verdict and final
+  debrief as never looking.
 - The results and verdicts that are drawn are the run's own, for every call of one case for each
   fault.
 - The counts of openings, hints and suspects agree with a plain model of the game, in random play.
   So do the question's count of closed calls, the verdict's remark, and the debrief's heading, rows,
-  details and first choice.
+  details and first choice, during a case and after it.
 - The debrief's chosen row stays in view. On a small screen, you can still go to any row.
 - The chosen use in a search is wholly in view, whether you move by arrows, pages or the mouse. On a
   small screen, you can still go to any use.
