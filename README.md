@@ -38,42 +38,44 @@ It's best on a screen of at least 80 by 24.
 ## What's proved
 Here a result is right if the healthy routines return it for the same inputs.
 - An accusation is judged right exactly when the call was wrong and all the calls it made were
-  right. A call is called innocent exactly when it was right, and one that's blamed for misleading
-  it really is a wrong call that it made.
+  right. A call is called innocent exactly when it was right. If the verdict says that a call was
+  misled, it blames a wrong call which that one made.
 - The call that's judged is the one that you had selected, whatever you've marked.
-- The verdict holds the case's own fault, all of its guilty calls and no others.
+- The verdict's fault is the case's own, and its guilty calls are all of them and no others.
 - Closing the verdict selects a guilty call: the one that you accused if you were right, and
   otherwise the one that halving ended at.
 - If your marks are true, at least one of the suspects that are left is guilty. The number of
   suspects, and which calls the screen says are set aside, are only tested.
 - No case has the right total, and each has a guilty call.
-- The function that makes a case from an order keeps just the inputs and results that the run
-  recorded.
-- Halving never goes on forever, and the call that it ends at is guilty. Its count includes that
-  call, unless it's the checkout, and each call which that one made. It never counts the checkout,
-  or any call twice.
-- You beat halving, tie or lose to it exactly when your accusation is right and all of its proof was
-  open, and the two counts decide which. Opening just what halving opened, in any order, and
-  accusing its call, ties. The sentence that's shown for each outcome is only tested.
-- The debrief's steps are your openings, in order. Once you've accused, or if you took a hint for
-  each, every step has its suspects. A step that has them leaves a guilty call among them, and their
-  number never rises. Just which suspects a step leaves, what's held back during a case, and all
+- A case's inputs and results are the ones that were recorded when its order was run.
+- Halving always ends at a guilty call, and has to open all of that call's proof, as you do. It
+  never counts the checkout, or any call twice. That it picks the most even split, and so keeps its
+  count low, is only tested.
+- You beat halving, tie or lose only if your accusation is right and all of its proof was open. Then
+  the two counts always decide which. Opening just what halving opened, in any order, and accusing
+  its call, ties.
+- The debrief goes through your openings in order. Once you've accused, or if you took a hint for
+  each, it works out the suspects that are left after every one. Wherever it works them out, a
+  guilty call is among them, and their number never rises. That they're the right suspects, and all
   else in the debrief, is only tested.
 - Opening the debrief changes none of your openings, hints or marks, nor the selected call. That its
   keys cost nothing either is only tested.
 - Opening a closed call adds one to your count. Opening it again, a hint and the accusation add none.
-- The record of your work on a case never loses an opening or a hint, and can't change once you've
-  accused. That the game keeps the same record until the next case is only tested.
-- The function that gives the screen a call's values gives none for a closed call, and the recorded
-  ones for an open call. It gives the right result only for the checkout, for a call that you took
-  a hint for, and after the accusation.
+- Your record of a case never loses an opening or a hint. Once you've accused, its openings, hints
+  and verdict can't change. That your marks can't change then either, and that the game keeps the
+  same record until the next case, is only tested.
+- When the screen asks for a call's values, it gets none for a closed call, and the recorded ones
+  for an open call. It gets the right result only for the checkout, for a call that you took a hint
+  for, and after the accusation.
 
-The proofs cover calls that return, so they don't rule out a panic. They say nothing about what the
-routines compute or how a run is recorded, and they stop short of the keys and the screen.
+The proofs stop short of the keys and the screen, so the words and numbers that you actually see are
+only tested. So are what the routines compute and how a run is recorded. Nor do the proofs rule out
+a crash.
 
-The compiler also checks that only the module that makes cases runs the routines directly. That
-doesn't stop the screen from making the case again, or opening calls in a copy of your record, so
-it's only tested that the screen keeps a closed call's values secret.
+It's only tested that the game gives nothing away before you accuse, whether that's a closed call's
+values or, through the debrief, whether a call with no hint is wrong. The compiler checks that only
+the module that makes cases runs the routines directly, but the screen could still make the case
+again, or open calls in a copy of your record.
 
 ## What's only tested
 On every one of the 9,999 cases:
