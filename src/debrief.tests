@@ -9,24 +9,24 @@ import ./view { call_pane_words, down, escape, press, up, words }
 pub const home = "\x1b[H"
 
 // A list remembers how far it has scrolled only within one session.
-type Player { app: App, session: ui.Session }
+pub type Player { pub app: App, pub session: ui.Session }
 
-fn Player.new(number: CaseNumber, size: (Int, Int) = (80, 24)) -> Player {
+pub fn Player.new(number: CaseNumber, size: (Int, Int) = (80, 24)) -> Player {
   Player { app: App.new(number), session: ui.Session.new(size) }
 }
 
-fn Player.press(edit self, keys: Str) -> Frame {
+pub fn Player.press(edit self, keys: Str) -> Frame {
   edit app = @app
   @session.send_keys(keys)
   @session.render((edit provider) => with ui.View = edit provider { view.show(edit app) })
 }
 
 // Finds a use of a function by searching, and presses some keys there.
-fn Player.visit(edit self, name: Str, use: Int = 1, keys: Str = "\r") {
+pub fn Player.visit(edit self, name: Str, use: Int = 1, keys: Str = "\r") {
   _ = @press("/{name}{down.repeat(use - 1)}\r{keys}")
 }
 
-fn Player.read(edit self, keys: Str) -> Text { words(@press(keys), (3, 77)) }
+pub fn Player.read(edit self, keys: Str) -> Text { words(@press(keys), (3, 77)) }
 
 // Returns the question about the selected call, and the verdict on it.
 fn Player.accuse(edit self) -> (Text, Text) { (words(@press("a"), (16, 64)), @read("y")) }
@@ -34,7 +34,7 @@ fn Player.accuse(edit self) -> (Text, Text) { (words(@press("a"), (16, 64)), @re
 pub fn chosen(frame: Frame) -> Text { ui.highlighted_text(frame).words().list().join(" ") }
 
 // Reads each row off the screen as she chooses it, from Home down to the last.
-fn Player.rows(edit self) -> List<Text> {
+pub fn Player.rows(edit self) -> List<Text> {
   var rows = List<Text>(), row = chosen(@press(home))
   while not row.is_empty() and rows.last() != row {
     rows.push(row)

@@ -1,5 +1,8 @@
+import extra/tui { Frame }
 import ./cases { Case }
+import ./debrief { Player }
 import ./verdict
+import ./view { call_pane_words, escape, words }
 
 test "a mark can be changed or rubbed out, but not the checkout's" {
   var marks = Marks.new()
@@ -23,4 +26,63 @@ test "true marks, in any order, never set aside every guilty call" (
     counts = halving.suspect_counts(calls.map(call => call.parent), marks.findings())
     expect verdict.guilty_calls(calls).any(guilty => counts[guilty] > 0)
   }
+}
+
+pub const had_set_aside = "Your earlier marks had set it aside."
+
+fn tree_words(frame: Frame) -> Text { words(frame, (0, 36)) }
+
+// Goes to a function's first use, and presses some keys there.
+fn screen_at(edit player: Player, name: Str, keys: Str = "") -> Frame {
+  player.visit(name, keys: keys)
+  player.press("")
+}
+
+// In case 16, both of these calls are wrong, and neither is under the other.
+fn after_two_true_marks() -> Player {
+  var player = Player.new(16)
+  for name in ["percent_of", "sales_tax"] { player.visit(name, keys: "\rw") }
+  player
+}
+
+test "a mark on a call that was set aside shows, but changes no suspects" {
+  var player = after_two_true_marks()
+  frame = screen_at(edit player, "tax_rate")
+  expect tree_words(frame).contains("· 2 suspects ")
+  expect tree_words(frame).contains(" sales_tax $5.12 ✗ tax_rate ")
+  expect not tree_words(frame).contains("tax_rate (")
+  expect call_pane_words(screen_at(edit player, "sales_tax")).contains(had_set_aside)
+  expect tree_words(screen_at(edit player, "percent_of")).contains(" ✗ round_cents (1) ")
+
+  _ = player.press("ayd")
+  rows = player.rows()
+  expect rows[0].starts_with("percent_of 1 ") and rows[0].ends_with(" 41 → 2")
+  expect rows[1].starts_with("sales_tax ") and rows[1].ends_with(" spare")
+
+  _ = player.press(escape)
+  _ = player.press(escape)
+  expect not call_pane_words(screen_at(edit player, "sales_tax")).contains(had_set_aside)
+}
+
+test "rubbing a mark out lets a later one count, and a mark that's made again is her latest" {
+  var player = after_two_true_marks()
+  expect tree_words(screen_at(edit player, "percent_of", "w")).contains("· 4 suspects ")
+  expect tree_words(screen_at(edit player, "tax_rate")).contains(" ✗ tax_rate (1) ")
+  expect not call_pane_words(screen_at(edit player, "sales_tax")).contains(had_set_aside)
+
+  again = screen_at(edit player, "percent_of", "w")
+  expect tree_words(again).contains("· 4 suspects ")
+  expect call_pane_words(again).contains(had_set_aside)
+}
+
+test "a mistaken mark is taken on trust, and once it's changed, it's her latest" {
+  var player = Player.new(1)
+  expect tree_words(screen_at(edit player, "delivery_fee", "\rr")).contains("· 23 suspects ")
+  expect tree_words(screen_at(edit player, "parcel_weight", "\rw")).contains("· 23 suspects ")
+
+  changed = screen_at(edit player, "delivery_fee", "w")
+  expect tree_words(changed).contains("· 4 suspects ")
+  expect call_pane_words(changed).contains(had_set_aside)
+  expect tree_words(screen_at(edit player, "postage"))
+    .contains("parcel_weight 1950 g ✗ line_weight (1) line_weight (1) line_weight (1) postage")
 }
