@@ -36,6 +36,11 @@ pub fn App.go_to_first_call_made(edit self) {
 
 // She can't judge a result that she hasn't seen.
 pub fn App.mark(edit self, mark: Mark) {
+  // Marking an unmarked call never raises the number of suspects.
+  claim if (old self).marks.get(@selected) is none {
+    @suspects().total <= (old self).suspects().total
+  }
+
   if @work.look(@selected) is not none { @marks.toggle(@selected, mark) }
 }
 

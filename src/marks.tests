@@ -1,4 +1,6 @@
+import random
 import extra/tui { Frame }
+import ./app { App }
 import ./cases { Case }
 import ./debrief { Player }
 import ./verdict
@@ -25,6 +27,32 @@ test "true marks, in any order, never set aside every guilty call" (
     marks.toggle(at, if calls[at].is_wrong() { :wrong } else { :right })
     counts = halving.suspect_counts(calls.map(call => call.parent), marks.findings())
     expect verdict.guilty_calls(calls).any(guilty => counts[guilty] > 0)
+  }
+}
+
+fn suspects_in_tree(app: App) -> List<Size> {
+  counts = app.suspects().at_or_under
+  List.filled_by(counts.size, at => Size(at)).filter(at => counts[at] > 0)
+}
+
+test "in every case, marking each opening truly leaves the suspects that the final debrief has" {
+  set_time_limit(120s)
+  var rng = random.new(3)
+  for number in 1..=cases.case_count {
+    calls = Case.numbered(number).calls
+    var app = App.new(number), shown = List<List<Size>>()
+    var openings = List.filled_by(calls.size - 1, at => Size(at + 1))
+    rng.shuffle(edit openings)
+    for at in openings {
+      app.selected = at
+      app.work.open(at)
+      app.mark(if calls[at].is_wrong() { :wrong } else { :right })
+      shown.push(suspects_in_tree(app))
+      expect app.suspects().total == suspects_in_tree(app).size
+    }
+
+    app.accuse()
+    expect app.work.steps().filter_map(step => step.after) == shown
   }
 }
 

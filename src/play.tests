@@ -7,7 +7,7 @@ import ./cases { Case, CaseNumber }
 import ./debrief
 import ./display { due, is_guilty, is_wrong, name, returned }
 import ./halving
-import ./marks { Mark }
+import ./marks { Mark, had_set_aside }
 import ./replay { Step }
 import ./tree { Call, root }
 import ./view { call_pane_words, down, press, set_aside, words }
@@ -34,7 +34,7 @@ data Game {
   calls: List<Call>,
   opened: Set<Size> = Set(),
   hinted: Set<Size> = Set(),
-  marks: Map<Size, Mark> = Map(),
+  marks: Map<Size, Mark> = Map(),  // in the order that she made them
   is_over: Bool = false,
 }
 
@@ -44,7 +44,9 @@ fn Game.press(edit self, at: Size, key: Key) {
   if not @opened.has(at) { return }
   if key is :hint { @hinted.add(at) }
   mark = Mark.from_name(key.name) else return
-  if @marks.get(at) == mark { _ = @marks.swap_remove(at) } else { @marks[at] = mark }
+  is_rubbed_out = @marks.get(at) == mark
+  @marks.retain((other, _) => other != at)
+  if not is_rubbed_out { @marks[at] = mark }
 }
 
 // Returns the call, its caller and so on, up to the checkout.
@@ -54,14 +56,19 @@ fn Game.path(self, at: Size) -> List<Size> {
   path
 }
 
-// A suspect is at or under the last call that's marked wrong, with none between that's marked
-// right.
-fn Game.suspects(self) -> List<Size> {
-  top = @marks.keys().filter(at => @marks[at] is :wrong).max() else root
-  List.filled_by(@calls.size, at => Size(at)).filter(at => {
-    path = @path(at)
-    path.find(top) is some(end) and not path[..end].any(step => @marks.get(step) == :right)
-  })
+// Crosses calls off a list, a mark at a time. Returns the suspects, and the calls that had been
+// crossed off before their marks.
+fn Game.follow_marks(self) -> (List<Size>, List<Size>) {
+  var left = List.filled_by(@calls.size, at => Size(at)), too_late = List<Size>()
+  for at, mark in @marks {
+    if left.has(at) {
+      left.retain(suspect => @path(suspect).has(at) == (mark is :wrong))
+    } else {
+      too_late.push(at)
+    }
+  }
+
+  (left, too_late)
 }
 
 fn Game.closed_proof(self, accused: Size) -> List<Size> {
@@ -198,7 +205,7 @@ fn expect_game_agrees(number: CaseNumber, moves: [Move]) {
 
     app.selected = at
     frame = press(edit app, "")
-    suspects = game.suspects()
+    (suspects, too_late) = game.follow_marks()
     expect words(frame).contains(
       "Openings: {game.opened.size} Calls · {suspects.size.with_noun("suspect", "suspects")} "
     )
@@ -207,6 +214,7 @@ fn expect_game_agrees(number: CaseNumber, moves: [Move]) {
     under = suspects.count(suspect => game.path(suspect).has(at))
     is_closed = at != root and not game.opened.has(at)
     expect call_pane_words(frame).contains(set_aside) == (is_closed and not suspects.has(at))
+    expect call_pane_words(frame).contains(had_set_aside) == too_late.has(at)
     if is_closed and suspects.has(at) {
       expect call_pane_words(frame).contains("wrong, that leaves {under} suspect")
       expect call_pane_words(frame).contains("right, that leaves {suspects.size - under}.")
