@@ -23,7 +23,8 @@
 7. A purpose says just what its healthy routine does, down to which amount it hands to another
    routine. The verdict says just what the faulty version did, figures included.
 8. A case number gives me the same case as everyone else, even on another build of the game.
-9. If my marks are true, at least one of the suspects that are left is guilty.
+9. Marking an unmarked call never raises the number of suspects. If my marks are true, at least one
+   of the suspects that are left is guilty.
 10. The call that I'm shown after a wrong accusation is guilty, it's the one that halving ended at,
     and every call above it returned a wrong result too.
 11. A search never hides part of an open call's inputs on a screen of 80 by 24, and gives away
@@ -34,6 +35,8 @@
     rises.
 14. Looking at the debrief is free. My openings, hints, marks and verdict, and the debrief that I get
     once I've accused, are what they would have been if I hadn't looked.
+15. If I mark each call truly as I open it, the tree's suspects are the ones that my final debrief
+    has at that step.
 
 ## Other rules
 - A case is offered even if its tree's shape points at the fault. Noticing a missing call is good
@@ -61,8 +64,13 @@
   lists its inputs under that row, indented, as its own pane does. ↑ and ↓ move by a whole use, and
   the chosen one is wholly in view, though another may be partly scrolled out. On a screen under 80
   by 24 the inputs may be cut, but she can still choose any use and go to it.
-- Only an open call can be marked, and the same key rubs the mark out. Marks are taken on trust. If
-  several calls are marked wrong, the suspects are under the last of them in the tree.
+- Only an open call can be marked, and the same key rubs the mark out. Marks are taken on trust, and
+  count in the order that she made them. Marking a suspect wrong leaves only the suspects at or
+  under it, and marking one right removes those.
+- A mark on a call that her earlier marks had set aside shows as usual, but changes no suspects.
+  Until she accuses, that call's pane starts with "Your earlier marks had set it aside."
+- A mark that she rubs out is as if she had never made it, so a later one may then count. A mark
+  that she changes, or makes again, is her latest.
 - Marks set a call aside, and nothing that she reads says that they rule it out. A closed call that
   isn't a suspect, whether it's guilty or not, says "Your marks set it aside. If they're true, a
   guilty call is among the suspects that are left." That includes one above the call that she marked

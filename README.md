@@ -9,6 +9,9 @@ To beat halving or tie with it, you have to prove your accusation: before you ac
 and each call that it made. The debrief goes through your own openings. It shows what each did to
 the suspects, which were spare, and which results you marked mistakenly.
 
+Your marks count in the order that you made them. A mark on a call that your earlier ones had set
+aside changes no suspects, and its pane says so.
+
 You can look at the debrief during a case too, for free, and it then shows your marks. Until you
 accuse, it only judges the calls that you took hints for. It has a "?" for any other, and for a
 count of suspects that depends on one.
@@ -44,8 +47,9 @@ Here a result is right if the healthy routines return it for the same inputs.
 - The verdict's fault is the case's own, and its guilty calls are all of them and no others.
 - Closing the verdict selects a guilty call: the one that you accused if you were right, and
   otherwise the one that halving ended at.
-- If your marks are true, at least one of the suspects that are left is guilty. The number of
-  suspects, and which calls the screen says are set aside, are only tested.
+- Marking an unmarked call never raises the number of suspects. If your marks are true, at least one
+  of the suspects that are left is guilty. That they're the right suspects, and which calls the
+  screen says are set aside, are only tested.
 - No case has the right total, and each has a guilty call.
 - A case's inputs and results are the ones that were recorded when its order was run.
 - Halving always ends at a guilty call, and has to open all of that call's proof, as you do. It
@@ -91,6 +95,8 @@ On every one of the 9,999 cases:
   the uses of a routine whose inputs and results are as wide, just one is drawn.
 - With the calls opened in one random order, the debrief's suspects, spare openings and more even
   splits agree with a plain version. Halving's own openings get halving's counts.
+- With the calls opened in one random order, and each marked truly as it's opened, the tree's
+  suspects are the final debrief's at every step.
 - With hints for a random share of those calls, the steps agree with a plain version that tries both
   answers for the others. They're the same whichever of the others are wrong, and the accusation
   takes back nothing that they said.
@@ -110,8 +116,9 @@ On some cases:
 - The results and verdicts that are drawn are the run's own, for every call of one case for each
   fault.
 - The counts of openings, hints and suspects agree with a plain model of the game, in random play.
-  So do the question's count of closed calls, the verdict's remark, and the debrief's heading, rows,
-  details and first choice, during a case and after it.
+  So do the marks that are said to have been set aside, the question's count of closed calls, the
+  verdict's remark, and the debrief's heading, rows, details and first choice, during a case and
+  after it.
 - The debrief's chosen row stays in view. On a small screen, you can still go to any row.
 - The chosen use in a search is wholly in view, whether you move by arrows, pages or the mouse. On a
   small screen, you can still go to any use.

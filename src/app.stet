@@ -37,8 +37,14 @@ pub fn App.go_to_first_call_made(edit self) {
 // She can't judge a result that she hasn't seen.
 pub fn App.mark(edit self, mark: Mark) {
   // Marking an unmarked call never raises the number of suspects.
-  claim if (old self).marks.get(@selected) is none {
-    @suspects().total <= (old self).suspects().total
+  claim if (old @marks).get(@selected) is none
+      and (old self).suspects() returns before
+      and @suspects() returns after {
+    after.total <= before.total
+  } by {
+    if @marks != old @marks {
+      marks.one_more_adds_no_suspects(@work.parents(), old @marks, @marks)
+    }
   }
 
   if @work.look(@selected) is not none { @marks.toggle(@selected, mark) }
@@ -59,9 +65,8 @@ pub fn App.suspects(self) -> Suspects {
     any at in 0..result.at_or_under.size { result.at_or_under[at] > 0 and @work.is_guilty(at) }
   }
 
-  findings = @marks.findings()
-  counts = @work.suspect_counts(findings)
-  Suspects { total: counts[findings.wrong], at_or_under: counts }
+  counts = @work.suspect_counts(@marks.findings(@work.parents()))
+  Suspects { total: counts.count(count => count > 0), at_or_under: counts }
 }
 
 // Returns every call of the selected call's function, and which of those it is.

@@ -9,6 +9,10 @@ fn call_pane(app: App) {
     // The name makes each call's text start at the top.
     ui.component("call {app.selected}", () => ui.scroll("details", () => {
       if app.work.look(app.selected) is some(sight) {
+        if app.work.outcome is none and app.marks.came_too_late(app.work.parents(), app.selected) {
+          ui.text("Your earlier marks had set it aside.", style: faint)
+        }
+
         open_call(app.work, app.selected, sight)
       } else {
         closed_call(app.suspects(), app.selected)

@@ -25,6 +25,7 @@ spec fn counts_only_suspects(parents: [Size?], findings: Findings, counts: [Int]
   every at, count in counts {
     if count > 0 and at != findings.wrong {
       parents.get(at) is some(some(caller))
+        and caller < at
         and (counts.get(caller) else 0) > 0
         and not findings.right.has(at)
     }
@@ -52,9 +53,9 @@ pub fn suspect_counts(parents: [Size?], findings: Findings) -> List<Int> {
 
   var counts = List<Int>()
   for at, parent in parents {
-    is_suspect = at == findings.wrong
+    is_left = at == findings.wrong
       or (parent is some(caller) and counts[caller] > 0 and not findings.right.has(at))
-    counts.push(if is_suspect { 1 } else { 0 })
+    counts.push(if is_left { 1 } else { 0 })
   }
 
   for at in reverse 0..parents.size {
@@ -64,6 +65,10 @@ pub fn suspect_counts(parents: [Size?], findings: Findings) -> List<Int> {
   }
 
   counts
+}
+
+pub fn is_suspect(parents: [Size?], findings: Findings, at: Size) -> Bool {
+  suspect_counts(parents, findings)[at] > 0
 }
 
 pub spec fn are_true(calls: [Call], findings: Findings) -> Bool {
@@ -86,17 +91,17 @@ pub proof fn some_suspect_is_guilty(calls: Tree, findings: Findings, counts: [In
 
 // More findings leave no more suspects, if their wrong call was a suspect already.
 pub proof fn suspects_never_rise(
-  calls: Tree,
+  parents: [Size?],
   earlier: Findings,
   later: Findings,
   before: [Int],
   after: [Int],
   end: Int,
 ) {
-  require before.size == calls.size, after.size == calls.size, 0 <= end <= calls.size
-  require counts_every_suspect(calls.map(call => call.parent), earlier, before)
-  require counts_only_suspects(calls.map(call => call.parent), later, after)
-  require later.wrong < calls.size, before[later.wrong] > 0
+  require before.size == parents.size, after.size == parents.size, 0 <= end <= parents.size
+  require counts_every_suspect(parents, earlier, before)
+  require counts_only_suspects(parents, later, after)
+  require later.wrong < parents.size, before[later.wrong] > 0
   require every at in earlier.right { later.right.has(at) }
   claim every at in 0..end {
     if after[at] > 0 { before[at] > 0 }
@@ -105,7 +110,7 @@ pub proof fn suspects_never_rise(
   claim after[..end].count(count => count > 0) <= before[..end].count(count => count > 0)
 
   if end > 0 {
-    suspects_never_rise(calls, earlier, later, before, after, end - 1)
+    suspects_never_rise(parents, earlier, later, before, after, end - 1)
   }
 }
 

@@ -99,6 +99,8 @@ pub fn Investigation.routine(self, at: Size) -> Routine { @case.calls[at].reques
 
 pub fn Investigation.parent(self, at: Size) -> Size? { @case.calls[at].parent }
 
+pub fn Investigation.parents(self) -> List<Size?> { @case.calls.map(call => call.parent) }
+
 pub fn Investigation.calls_made_by(self, at: Size) -> List<Size> {
   tree.positions(@case.calls, call => call.parent == at)
 }
@@ -116,7 +118,7 @@ pub fn Investigation.suspect_counts(self, findings: Findings) -> List<Int> {
     any at in 0..result.size { result[at] > 0 and @is_guilty(at) }
   }
 
-  counts = halving.suspect_counts(@case.calls.map(call => call.parent), findings)
+  counts = halving.suspect_counts(@parents(), findings)
   proof if halving.are_true(@case.calls, findings) {
     halving.some_suspect_is_guilty(@case.calls, findings, counts)
   }

@@ -3,8 +3,10 @@ import extra/tui { Frame }
 import ./app { App }
 import ./cases { Case }
 import ./debrief { Player }
+import ./routines { Routine }
 import ./verdict
-import ./view { call_pane_words, escape, words }
+import ./view { call_pane_words, escape, press, words }
+import ./wording
 
 test "a mark can be changed or rubbed out, but not the checkout's" {
   var marks = Marks.new()
@@ -13,7 +15,7 @@ test "a mark can be changed or rubbed out, but not the checkout's" {
   marks.toggle(root, :right)
   expect marks.get(3) == :wrong and marks.get(root) == :wrong
   marks.toggle(3, :wrong)
-  expect marks.get(3) is none and marks.findings() == Findings {}
+  expect marks.get(3) is none and marks.findings([none, 0, 0, 0]) == Findings {}
 }
 
 test "true marks, in any order, never set aside every guilty call" (
@@ -21,11 +23,12 @@ test "true marks, in any order, never set aside every guilty call" (
   picks: List<u8>,
 ) {
   calls = Case.numbered(number).calls
+  parents = calls.map(call => call.parent)
   var marks = Marks.new()
   for pick in picks {
     at = Int(pick) % calls.size
     marks.toggle(at, if calls[at].is_wrong() { :wrong } else { :right })
-    counts = halving.suspect_counts(calls.map(call => call.parent), marks.findings())
+    counts = halving.suspect_counts(parents, marks.findings(parents))
     expect verdict.guilty_calls(calls).any(guilty => counts[guilty] > 0)
   }
 }
@@ -113,4 +116,29 @@ test "a mistaken mark is taken on trust, and once it's changed, it's her latest"
   expect call_pane_words(changed).contains(had_set_aside)
   expect tree_words(screen_at(edit player, "postage"))
     .contains("parcel_weight 1950 g ✗ line_weight (1) line_weight (1) line_weight (1) postage")
+}
+
+// Calls of a function whose inputs take as many rows, and that made as many calls, are as tall.
+test "in every case, that sentence leaves room for the rest of the call on a standard screen" {
+  set_time_limit(120s)
+  var kinds = Set<(Routine, Size, Size)>()
+  for number in 1..=cases.case_count {
+    calls = Case.numbered(number).calls
+    for at in 1..calls.size {
+      request = calls[at].request
+      kind =
+        (request.routine(), wording.inputs(request).size, calls.count(call => call.parent == at))
+      if kinds.has(kind) { continue }
+      kinds.add(kind)
+
+      // Another of the checkout's calls, marked wrong, sets this one aside.
+      var app = App.new(number)
+      made = app.work.calls_made_by(root)
+      app.selected = made[if at < made[1] { 1 } else { 0 }]
+      _ = press(edit app, "\rw")
+      app.selected = at
+      shown = call_pane_words(press(edit app, "\rr"))
+      expect shown.contains("{had_set_aside} Purpose ") and shown.contains("w wrong h hint")
+    }
+  }
 }

@@ -82,7 +82,7 @@ fn take_step(calls: Tree, edit possible: List<Findings>, at: Size, answer: Bool?
   }
 
   // The two ways that a suspect can turn out share no suspects, so there's at most one of these.
-  way = possible.find_where(findings => halving.suspect_counts(parents, findings)[at] > 0)
+  way = possible.find_where(findings => halving.is_suspect(parents, findings, at))
     else return Step { opened: Split { at, suspects: 0 }, before, after: before, better: none }
 
   counts = halving.suspect_counts(parents, possible[way])
@@ -99,7 +99,7 @@ fn take_step(calls: Tree, edit possible: List<Findings>, at: Size, answer: Bool?
   proof if possible.size == 1 {
     left = halving.suspect_counts(parents, possible[0])
     halving.some_suspect_is_guilty(calls, possible[0], left)
-    halving.suspects_never_rise(calls, (old possible)[0], possible[0], counts, left, calls.size)
+    halving.suspects_never_rise(parents, (old possible)[0], possible[0], counts, left, calls.size)
   }
 
   opened = Split { at, suspects: counts[at] }

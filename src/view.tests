@@ -521,7 +521,7 @@ test "a student who halves by the screen's counts ties with halving" {
     _ = press(edit app, if is_right { "r" } else { "w" })
   }
 
-  app.go_to(app.marks.findings().wrong)
+  app.go_to(app.marks.findings(app.work.parents()).wrong)
   report = words(press(edit app, "ay"), (3, 77))
   expect report.contains("You found it.") and report.contains("A tie.")
   expect report.contains("c next case")
