@@ -25,6 +25,16 @@ test "Ctrl-C isn't a success" {
   expect main() == 130
 }
 
+test "once she has opened a call, it takes a second q to quit, but only one Ctrl-C" {
+  run_as_written()
+  (keys, status) = each(("q", 0), ("\x03", 130))
+  Env.arguments = ["16"]
+  Stdin.after(1s, "\r\x1b[B\rq")
+  Stdin.after(2s, keys)
+  expect main() == status and Terminal.mode is :normal
+  expect Stdout.out.contains("Quit case 16?")
+}
+
 test "the terminal is put back after SIGTERM" {
   run_as_written()  // If the signal were lost, the program would rightly keep running.
   Signals.after(1s, :term)
