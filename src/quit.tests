@@ -1,4 +1,7 @@
 // Plays the question that q asks before it throws a case away.
+import random
+import extra/tui { Event, Frame }
+import ./cases { CaseNumber }
 import ./debrief { Player }
 import ./view { down, escape, words }
 
@@ -38,4 +41,58 @@ test "q quits at once before her first opening, and after her accusation" {
 
   _ = player.press("q")
   expect player.session.has_quit()
+}
+
+fn send(edit player: Player, event: Event) -> Frame {
+  player.session.send_event(event)
+  player.press("")
+}
+
+// Opens a call, and then presses whatever the screen listens for, short of quitting or accusing. So
+// it reaches any dialog, and any key, that's added later. It looks at each screen on the way.
+fn wander(number: CaseNumber, size: (Int, Int), look: fn(Player)) {
+  var player = Player.new(number, size), rng = random.new(number)
+  _ = player.press("{down}\r")
+  for _ in 0..40 {
+    look(player)
+    events = player.session.active_events().filter(event => event is not :key(:char('q' | 'y'), _))
+    _ = send(edit player, events[rng.below(events.size)])
+  }
+}
+
+const sizes = [(80, 24), (60, 12), (40, 10)]
+
+test "in the middle of a case, no single key on any screen throws her work away" {
+  set_time_limit(120s)
+  wander(each(1..=4), each(sizes), player => {
+    for event in player.session.active_events() {
+      var slipped = player
+      _ = send(edit slipped, event)
+      expect not slipped.session.has_quit() and slipped.app.number == player.app.number
+      expect slipped.app.work.openings.starts_with(player.app.work.openings)
+    }
+  })
+}
+
+// These are the keys that do something elsewhere, and then a paste, the wheel and a click.
+const other_keys = [
+  "ynNQrwhadbcv/? \r\t",
+  "\x1b[A\x1b[B\x1b[C\x1b[D\x1b[H\x1b[F\x1b[5~\x1b[6~",
+  "\x1b[200~q\x1b[201~\x1b[<65;3;3M\x1b[<0;3;4M\x1b[<0;3;4m",
+]
+
+test "wherever she's asked, no other key answers, and Escape brings back her case and her screen" {
+  set_time_limit(120s)
+  number = each(1..=10)
+  wander(number, each(sizes), player => {
+    if player.app.dialog is not (none | some(:help)) { return }
+    var asked = player
+    before = asked.press("")
+    frame = asked.press("q")
+    expect words(frame).contains("Quit case {number}?")
+    expect words(frame).contains("q quit escape go back")
+    for keys in other_keys { expect asked.press(keys).runs() == frame.runs() }
+    expect asked.press(escape).runs() == before.runs()
+    expect asked.app == player.app and not asked.session.has_quit()
+  })
 }
