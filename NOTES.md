@@ -37,6 +37,7 @@
     once I've accused, are what they would have been if I hadn't looked.
 15. If I mark each call truly as I open it, the tree's suspects are the ones that my final debrief
     has at that step.
+16. Being asked whether to quit changes nothing in my case.
 
 ## Other rules
 - A case is offered even if its tree's shape points at the fault. Noticing a missing call is good
@@ -105,5 +106,8 @@
   off. On a smaller one she can still choose any row and go to it.
 - The next case is the next number, with a clean record, and case 1 follows 9,999. Nothing is saved
   between runs.
-- q quits only where the footer offers it.
+- q quits only where the footer offers it. If she has opened a call and hasn't accused, it asks
+  first, in the tree and in the help: "Quit case 16?", and that her openings and marks won't be
+  saved. A second q quits, Escape returns to where she was, scrolled as it was, and no other key
+  answers. The question shows those two keys. Ctrl-C always quits at once.
 - It exits with 0 after q, 130 after Ctrl-C, 1 without a terminal and 2 for a bad case number.

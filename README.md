@@ -36,7 +36,8 @@ It's best on a screen of at least 80 by 24.
 | Escape | Closes the verdict, and selects the call that you convicted, or else the one that halving found |
 | d | Shows the debrief, during a case or after it. ↑ ↓ choose a row, Enter goes to its call, and Escape goes back |
 | c, v | Starts the next case, or shows the verdict again, once you've accused |
-| ?, q | Shows the help, or quits |
+| ? | Shows the help |
+| q | Quits. If you've opened a call and haven't accused, it asks first: q again quits, and Escape goes back |
 
 ## What's proved
 Here a result is right if the healthy routines return it for the same inputs.
@@ -108,9 +109,12 @@ On some cases:
 - Wherever a routine works out a sum or a weight for another, its purpose says which one that is.
 - Nothing is given away but the tree's names and shape. The same keys are played on a real case, and
   on a twin with another fault and other values wherever you haven't looked. Until the accusation,
-  every screen has to be the same in both, down to its colors. This tries each key that the tree's
-  screen listens for at every call of two cases, each row of the debrief with and without hints, and
-  random play on random cases and screen sizes.
+  every screen has to be the same in both, down to its colors. This tries each key but q that the
+  tree's screen listens for at every call of two cases, each row of the debrief with and without
+  hints, and random play on random cases and screen sizes.
+- In the middle of a case, no single key that a screen listens for ends the game, apart from Ctrl-C.
+  Only q and Escape answer the question about quitting, and Escape brings back the same case and
+  the same screen.
 - Looking at the debrief after every opening leaves you with the same tree, verdict and final
   debrief as never looking.
 - The results and verdicts that are drawn are the run's own, for every call of one case for each

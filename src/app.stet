@@ -18,6 +18,7 @@ pub data App {
   marks: Marks = Marks.new(),
   selected: Size = 0,
   dialog: Dialog? = none,
+  is_asked_to_quit: Bool = false,  // The question covers any dialog, which stays open under it.
   search: Search = Search {},
   debrief: Debrief = Debrief {},
 }
@@ -133,6 +134,10 @@ pub fn App.start_debrief(edit self) {
 
   @debrief = Debrief { row: start else 0, came_from: @dialog }
   @dialog = :debrief
+}
+
+pub fn App.has_work_to_lose(self) -> Bool {
+  not @work.openings.is_empty() and @work.outcome is none
 }
 
 pub fn App.next_case(edit self) { self = App.new(@number % cases.case_count + 1) }

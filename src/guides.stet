@@ -23,7 +23,7 @@ fn help_dialog(edit app: App) {
     )
     ui.column(() => for (keys, meaning) in key_guide { guide_row(keys, 5, meaning) })
     if ui.is_pressed(:enter, help: "play") or ui.is_pressed(:escape) { app.dialog = none }
-    if ui.is_pressed(:char('q'), help: "quit") { ui.quit() }
+    quit_key(edit app)
     ui.key_help()
   })
 }

@@ -29,7 +29,7 @@ fn report_dialog(edit app: App) {
     if ui.is_pressed(:char('c'), help: "next case") { app.next_case() }
     if ui.is_pressed(:escape, help: "see the guilty call") { app.review() }
     if ui.is_pressed(:char('d'), help: "debrief") { app.start_debrief() }
-    if ui.is_pressed(:char('q'), help: "quit") { ui.quit() }
+    quit_key(edit app)
     ui.key_help()
   })
 }

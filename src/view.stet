@@ -1,4 +1,5 @@
 // What the screen shows, and what each key does.
+import bytes { Bytes }
 import extra/term_ui as ui
 import extra/tui { Run, Style }
 import ./app { App, Suspects }
@@ -10,7 +11,7 @@ import ./routines { Routine }
 import ./tree { root }
 import ./wording
 
-part tree_pane, call_pane, search_dialog, report, debrief_dialog, guides
+part tree_pane, call_pane, search_dialog, report, debrief_dialog, guides, quit
 
 const strong = Style { bold: true }
 const faint = Style { dim: true }
@@ -27,7 +28,7 @@ pub fn show(edit app: App) {
   })
 
   shortcuts(edit app)
-  ui.key_help()
+  footer(app)
   match app.dialog {
     none => {}
     some(:accusation) => accusation_dialog(edit app)
@@ -37,6 +38,8 @@ pub fn show(edit app: App) {
     some(:report) => report_dialog(edit app)
     some(:debrief) => debrief_dialog(edit app)
   }
+
+  if app.is_asked_to_quit { quit_dialog(edit app) }
 }
 
 fn header(app: App) {
@@ -45,6 +48,32 @@ fn header(app: App) {
     ui.label(complaint(app.work), width: :fill)
     ui.label("Openings: {app.work.openings.size}", style: strong)
   })
+}
+
+type Footer { rows: Size = 1 }
+
+Footer is Bytes
+
+// On a narrow screen, the tree's keys take more rows than those of the question about quitting. The
+// footer keeps those rows while she's asked, or the panes would grow and lose their places.
+fn footer(app: App) {
+  ui.with_state(
+    "footer",
+    "keys",
+    Footer {},
+    bytes.try_decode<Footer>,
+    bytes.encode_to<Footer>,
+    (edit last) => {
+      if app.is_asked_to_quit {
+        return ui.column(height: :fixed(last.rows), () => ui.key_help())
+      }
+
+      ui.with_size(height: :fit, (_, rows) => {
+        last.rows = rows
+        ui.key_help()
+      })
+    },
+  )
 }
 
 fn complaint(work: Investigation) -> Text {
@@ -82,5 +111,5 @@ fn shortcuts(edit app: App) {
   if ui.is_pressed(:right) { app.go_to_first_call_made() }
   if ui.is_pressed(:char('b'), help: "rules") { app.dialog = :rule_book }
   if ui.is_pressed(:char('?'), help: "help") { app.dialog = :help }
-  if ui.is_pressed(:char('q'), help: "quit") { ui.quit() }
+  quit_key(edit app)
 }

@@ -34,6 +34,14 @@ fn main() {
   terminal.add("\r\x1b[B\r".bytes)
   wait_for(terminal, edit screen, "Openings: 1")
 
+  // Now q asks first, and Escape goes back. The footer is drawn last, and it has to change each
+  // time, or the next key could follow Escape so soon that it's read as Alt.
+  terminal.add("q".bytes)
+  wait_for(terminal, edit screen, "Quit case 3?")
+  wait_for(terminal, edit screen, "\nq quit  escape go back")
+  terminal.add("\x1b".bytes)
+  wait_for(terminal, edit screen, "enter open")
+
   // The debrief doesn't judge that call until she takes its hint.
   terminal.add("d".bytes)
   wait_for(terminal, edit screen, "45 → ?")
