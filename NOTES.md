@@ -104,6 +104,10 @@
   tree, and Escape returns to where she pressed d.
 - On a screen of 80 by 24, nothing in a debrief's row, its details, the verdict or the help is cut
   off. On a smaller one she can still choose any row and go to it.
+- If the help, the verdict or the question before an accusation doesn't fit, ↑ and ↓ scroll it by a
+  line, Home and End go to its ends, and Page Up and Page Down by a page. It starts at its top each
+  time that it opens. On any screen of at least 40 by 10, its keys are in view wherever it's
+  scrolled to, and they start with "↑↓ scroll" if it scrolls.
 - The next case is the next number, with a clean record, and case 1 follows 9,999. Nothing is saved
   between runs.
 - q quits only where the footer offers it. If she has opened a call and hasn't accused, it asks

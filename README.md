@@ -20,7 +20,8 @@ count of suspects that depends on one.
     tmp/main        # a random case
     tmp/main 3      # case 3 of 9,999, which is the same for everyone in a class
 
-It's best on a screen of at least 80 by 24.
+It's best on a screen of at least 80 by 24. On a shorter one, ↑ ↓, Home, End and the paging keys
+scroll the help, the verdict and the question before an accusation.
 
 | Key | What it does |
 |-|-|
@@ -126,6 +127,8 @@ On some cases:
 - The debrief's chosen row stays in view. On a small screen, you can still go to any row.
 - The chosen use in a search is wholly in view, whether you move by arrows, pages or the mouse. On a
   small screen, you can still go to any use.
+- At ten widths from 40 columns, and heights from 10 rows, a dialog's keys stay in view. The help,
+  the verdict and the question before an accusation scroll just if they don't fit, a line at a time.
 - The other keys, searching and the wording of inputs work as described.
 
 That the calls form a tree is checked at run time, as each case is made.

@@ -14,7 +14,7 @@ const key_guide = [
 ]
 
 fn help_dialog(edit app: App) {
-  ui.dialog("help", "Find the Guilty Function", width: :fixed(76), gap: 1, () => {
+  page("help", "Find the Guilty Function", :fixed(76), ["enter play", "q quit"], () => {
     ui.text(
       "One routine in this shop's checkout has been swapped for a faulty version. Find a guilty call: one that returned a wrong result, although all the calls it made were right. Its proof is that call and each call it made. To beat or tie halving, open all its proof before you accuse."
     )
@@ -24,7 +24,6 @@ fn help_dialog(edit app: App) {
     ui.column(() => for (keys, meaning) in key_guide { guide_row(keys, 5, meaning) })
     if ui.is_pressed(:enter, help: "play") or ui.is_pressed(:escape) { app.dialog = none }
     quit_key(edit app)
-    ui.key_help()
   })
 }
 

@@ -23,10 +23,10 @@ fn dialog_rows(frame: Frame) -> List<Text> {
     }
   }
 
-  [(left, top), (right, bottom)] = corners else panic("one dialog has the focus")
+  [(start, top), (stop, bottom)] = corners else panic("one dialog has the focus")
   frame.text().lines()[top + 1..bottom].map(line => {
     var row = ""
-    for char in line.char_list()[left + 1..right] {
+    for char in line.char_list()[start + 1..stop] {
       row.push_char(if char == '┃' { ' ' } else { char })
     }
 

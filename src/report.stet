@@ -2,7 +2,8 @@
 part of view
 
 fn accusation_dialog(edit app: App) {
-  ui.dialog("accuse", "Accuse this call of {app.work.routine(app.selected).name}?", gap: 1, () => {
+  title = "Accuse this call of {app.work.routine(app.selected).name}?"
+  page("accuse", title, :fixed(50), ["y accuse", "escape keep looking"], () => {
     ui.text("You're right if it returned a wrong result although all the calls it made were right.")
     closed = app.work.closed_proof(app.selected).size
     if closed > 0 {
@@ -15,14 +16,13 @@ fn accusation_dialog(edit app: App) {
     if ui.is_pressed(:escape, help: "keep looking") or ui.is_pressed(:char('n')) {
       app.dialog = none
     }
-
-    ui.key_help()
   })
 }
 
 fn report_dialog(edit app: App) {
   outcome = app.work.outcome else panic("the report follows an accusation")
-  ui.dialog("report", "Verdict", width: :fixed(76), gap: 1, () => {
+  keys = ["c next case", "escape see the guilty call", "d debrief", "q quit"]
+  page("report", "Verdict", :fixed(76), keys, () => {
     ui.column(() => verdict_text(app.work, outcome))
     ui.text("The faulty routine was {outcome.fault.routine.name}. It {outcome.fault.story}")
     comparison(app.work, outcome)
@@ -30,7 +30,6 @@ fn report_dialog(edit app: App) {
     if ui.is_pressed(:escape, help: "see the guilty call") { app.review() }
     if ui.is_pressed(:char('d'), help: "debrief") { app.start_debrief() }
     quit_key(edit app)
-    ui.key_help()
   })
 }
 

@@ -11,7 +11,7 @@ import ./routines { Routine }
 import ./tree { root }
 import ./wording
 
-part tree_pane, call_pane, search_dialog, report, debrief_dialog, guides, quit
+part tree_pane, call_pane, search_dialog, report, debrief_dialog, guides, quit, page
 
 const strong = Style { bold: true }
 const faint = Style { dim: true }
