@@ -366,6 +366,24 @@ test "an even split has its count with no hint, since that's the same either way
   expect chosen(player.press("d")) == "parcel_weight 1950 g ? 8 → 4"
 }
 
+test "the next row that isn't spare starts with an even split's count" {
+  var player = Player.new(1)
+  player.visit("delivery_fee", keys: "\rh")
+  player.visit("parcel_weight")
+  for name in ["goods_total", "line_weight"] { player.visit(name, keys: "\rh") }
+  _ = player.press("d")
+  expect player.rows() == [
+    "delivery_fee $3.50 wrong 31 → 8 hint",
+    "parcel_weight 1950 g ? 8 → 4",
+    "goods_total $29.65 right spare hint",
+    "line_weight 1 300 g wrong 4 → ? hint",
+  ]
+
+  _ = player.press(escape)
+  player.visit("parcel_weight", keys: "hd")
+  expect player.rows()[3] == "line_weight 1 300 g wrong 4 → 1 hint"
+}
+
 test "d opens no debrief from the help, the rule book, a search or the question" {
   var player = Player.new(1)
   player.visit("goods_total")
