@@ -3,7 +3,8 @@ import random
 import extra/term_ui as ui
 import extra/tui { Frame }
 import ./app { App }
-import ./cases { CaseNumber }
+import ./cases { Case, CaseNumber }
+import ./halving
 import ./view { call_pane_words, down, escape, press, up, words }
 
 pub const home = "\x1b[H"
@@ -382,6 +383,47 @@ test "the next row that isn't spare starts with an even split's count" {
   _ = player.press(escape)
   player.visit("parcel_weight", keys: "hd")
   expect player.rows()[3] == "line_weight 1 300 g wrong 4 → 1 hint"
+}
+
+// Returns the two sides of a row's arrow, or none if it has no arrow.
+fn counts_in(row: Str) -> (Text, Text)? {
+  parts = row.words().list()
+  arrow = try parts.find("→")
+  ("{parts[arrow - 1]}", "{parts[arrow + 1]}")
+}
+
+// Halving's openings come first, since their splits are often even. Random ones follow.
+test "each row starts with the count that the last one ended with, and no count is taken back" {
+  set_time_limit(120s)
+  number = each(1..=25)
+  calls = Case.numbered(number).calls
+  best = halving.solve(calls).openings.map(opening => opening.at)
+  var rng = random.new(number)
+  for hints in 0..=best.size {
+    var player = Player.new(number)
+    others = List.filled_by(4, _ => Size(1 + rng.below(calls.size - 1)))
+    for place, at in best.first_items(hints + 1).list() + others {
+      player.app.selected = at
+      _ = player.press(
+        if place < hints or (place > hints and rng.chance(0.5)) { "\rh" } else { "\r" }
+      )
+    }
+
+    _ = player.press("d")
+    during = player.rows()
+    _ = player.press(escape)
+    _ = player.press("ayd")
+    after = player.rows()
+
+    var shown = "{calls.size}", left = "{calls.size}"
+    for place, row in during {
+      (start, end) = counts_in(row) else continue
+      expect start == shown and (start == "?" or start == left)
+      if counts_in(after[place]) is some((_, final)) { left = final }
+      expect end == "?" or end == left
+      shown = end
+    }
+  }
 }
 
 test "d opens no debrief from the help, the rule book, a search or the question" {

@@ -101,8 +101,9 @@ fn Game.is_misjudged(self, at: Size) -> Bool {
   @is_judged(at) and @marks.has(at) and @marks[at] != @truth(at)
 }
 
-// Returns a call's row in the debrief, and its details. A closed call has no step.
-fn Game.debrief_row(self, at: Size, step: Step?) -> (Text, Text) {
+// Returns a call's row in the debrief, and its details. A closed call has no step. `shown` is what
+// the last row that isn't spare ended with.
+fn Game.debrief_row(self, at: Size, step: Step?, edit shown: Text) -> (Text, Text) {
   var row = "{@title(at)} {returned(@calls[at])}"
   var details = if not @is_judged(at) {
     "A hint, or your accusation, will show whether its result is right. "
@@ -125,14 +126,16 @@ fn Game.debrief_row(self, at: Size, step: Step?) -> (Text, Text) {
     details.add("Your earlier openings had set it aside.")
   } else if taken.before is some(before) {
     left = taken.after?.size else if under == before.size - under { under } else { none }
-    row.add(" {before.size} → {left.map(count => "{count}") else "?"}")
+    shown = left.map(count => "{count}") else "?"
+    row.add(" {before.size} → {shown}")
     details.add("It had {under} of the {before.size} suspects at or under it. ")
     details.add(match taken.better {
       some(better) => "Halving would have opened {@title(better.at)}, with {better.suspects}."
       none => "No split was more even."
     })
   } else {
-    row.add(" ? → ?")
+    row.add(" {shown} → ?")
+    shown = "?"
     details.add("Whether it was a suspect depends on an earlier opening with no hint.")
   }
 
@@ -168,8 +171,9 @@ fn expect_debrief_agrees(take app: App, game: Game, not_opened: [Size]) {
   var looking = app
   openings = game.opened.keys()
   steps = replay.plain_steps(game.calls, openings, openings.filter(at => game.is_judged(at)))
-  rows = steps.map(step => game.debrief_row(step.opened.at, step))
-    + not_opened.map(at => game.debrief_row(at, none))
+  var last_count = "{game.calls.size}"
+  rows = steps.map(step => game.debrief_row(step.opened.at, step, edit last_count))
+    + not_opened.map(at => game.debrief_row(at, none, edit last_count))
 
   frame = press(edit looking, "d")
   spare = steps.count(step => step.opened.suspects == 0)
