@@ -87,8 +87,10 @@
   is mistaken and still stands. Until she accuses, it ends with her present mark, ✓ or ✗, if any.
 - Until she accuses, an opening with no hint has "?" in place of "right" or "wrong", and its mark is
   never called mistaken. If it was a suspect, the number after it is "?" too, unless it split them
-  exactly in half. Each later row then has "? → ?", hint or no hint, unless it's spare however the
+  exactly in half. Each later row then ends with "?", hint or no hint, unless it's spare however the
   openings with no hint turn out. The details say why. A hint that she takes later fills these in.
+- A row that isn't spare starts with the number that the last such row ended with, or with "?" if
+  that showed none.
 - While any opening is unjudged in that way, the heading ends with "(going by hints)". It counts only
   the spare openings and mistaken marks that the rows show.
 - After a right accusation, the debrief ends with a "not opened" row for each closed call of its

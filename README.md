@@ -14,7 +14,9 @@ aside changes no suspects, and its pane says so.
 
 You can look at the debrief during a case too, for free, and it then shows your marks. Until you
 accuse, it only judges the calls that you took hints for. It has a "?" for any other, and for a
-count of suspects that depends on one.
+count of suspects that comes after one. The exception is an opening that split a known number of
+suspects exactly in half: its count is shown, and starts the next row that isn't spare. The debrief
+doesn't look for other counts that happen to be the same either way.
 
     stet build
     tmp/main        # a random case
@@ -124,6 +126,8 @@ On some cases:
   So do the marks that are said to have been set aside, the question's count of closed calls, the
   verdict's remark, and the debrief's heading, rows, details and first choice, during a case and
   after it.
+- A row of the debrief that isn't spare starts with the count that the last such row ended with, and
+  the accusation takes back no count that was shown.
 - The debrief's chosen row stays in view. On a small screen, you can still go to any row.
 - The chosen use in a search is wholly in view, whether you move by arrows, pages or the mouse. On a
   small screen, you can still go to any use.

@@ -55,7 +55,8 @@ fn debrief_row(work: Investigation, row: Row) {
     if row.step is some(step) {
       finding = if right is none { "?" } else if right == actual { "right" } else { "wrong" }
       ui.label(finding, style: result_style(work, row.at), width: :fixed(5))
-      ui.label(suspects_change(step), align: :right, width: :fixed(7))
+      change = if step.is_spare() { "spare" } else { suspects_change(row) }
+      ui.label(change, align: :right, width: :fixed(7))
     } else {
       ui.label("not opened")
     }
@@ -68,14 +69,10 @@ fn debrief_row(work: Investigation, row: Row) {
   })
 }
 
-fn suspects_change(step: Step) -> Text {
-  if step.is_spare() { return "spare" }
-  before = step.before else return "? → ?"
-  if step.after is some(after) { return "{before.size} → {after.size}" }
-
-  // An even split leaves as many suspects whether the call is right or wrong.
-  half = step.opened.suspects
-  if 2 * half == before.size { "{before.size} → {half}" } else { "{before.size} → ?" }
+fn suspects_change(row: Row) -> Text {
+  [row.count_before, row.count_after]
+    .map(count => count.map(known => "{known}") else "?")
+    .join(" → ")
 }
 
 fn row_details(work: Investigation, row: Row) {
