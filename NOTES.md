@@ -1,11 +1,7 @@
 # Notes
 
 ## Open questions about the spec
-- Should the debrief judge an opening that has no hint, before she accuses? It's meant to be the
-  same screen as afterwards, but its "right" or "wrong", suspects, spare openings and mistaken marks
-  would then be a free hint for every open call, against rule 6. For now rule 6 wins, and the
-  debrief holds back just what depends on such a call. It could count by her marks instead, as the
-  tree does, but then rule 13 would fail after a mistaken mark.
+None.
 
 ## Rules that must always hold
 1. My accusation is right exactly when that call returned a wrong result and all the calls it made
@@ -52,7 +48,8 @@
 - Escape in the verdict selects the call that she accused if she was right, and otherwise halving's,
   also when she has brought the verdict back with v. Every guilty call has a ◀.
 - A call's proof is that call and each call that it made. She has proved her accusation if it's
-  right and all of its proof was open when she accused. Marks and hints make no difference.
+  right and all of its proof was open when she accused. Marks and hints make no difference, and nor
+  does luck.
 - If any of a call's proof is closed, the question before an accusation says how many calls, whether
   or not the call is guilty. She may still accuse.
 - A right accusation that she hadn't proved gets "You found it." and both counts, and then "You
@@ -85,10 +82,11 @@
   "spare" in place of the suspects. It still counts as an opening, and towards a proof.
 - A row says "hint" if she took one for that call, and "marked right" or "marked wrong" if that mark
   is mistaken and still stands. Until she accuses, it ends with her present mark, ✓ or ✗, if any.
-- Until she accuses, an opening with no hint has "?" in place of "right" or "wrong", and its mark is
-  never called mistaken. If it was a suspect, the number after it is "?" too, unless it split them
-  exactly in half. Each later row then ends with "?", hint or no hint, unless it's spare however the
-  openings with no hint turn out. The details say why. A hint that she takes later fills these in.
+- Until she accuses, the debrief judges only the openings that have hints. Any other has "?" in
+  place of "right" or "wrong", and its mark is never called mistaken. If it was a suspect, the
+  number after it is "?" too, unless it split them exactly in half. Each later row then ends with
+  "?", hint or no hint, unless it's spare however the openings with no hint turn out. The details
+  say why. A hint that she takes later fills these in.
 - A row that isn't spare starts with the number that the last such row ended with, or with "?" if
   that showed none.
 - While any opening is unjudged in that way, the heading ends with "(going by hints)". It counts only
