@@ -1,5 +1,5 @@
 // What the screen shows, and what each key does.
-import bytes { Bytes }
+import bytes
 import extra/term_ui as ui
 import extra/tui { Run, Style }
 import ./app { App, Suspects }
@@ -50,30 +50,16 @@ fn header(app: App) {
   })
 }
 
-type Footer { rows: Size = 1 }
-
-Footer is Bytes
-
 // On a narrow screen, the tree's keys take more rows than those of the question about quitting. The
 // footer keeps those rows while she's asked, or the panes would grow and lose their places.
 fn footer(app: App) {
-  ui.with_state(
-    "footer",
-    "keys",
-    Footer {},
-    bytes.try_decode<Footer>,
-    bytes.encode_to<Footer>,
-    (edit last) => {
-      if app.is_asked_to_quit {
-        return ui.column(height: :fixed(last.rows), () => ui.key_help())
-      }
-
-      ui.with_size(height: :fit, (_, rows) => {
-        last.rows = rows
-        ui.key_help()
-      })
-    },
-  )
+  ui.with_state("footer", "rows", 1, bytes.try_decode<Int>, bytes.encode_to<Int>, (edit kept) => {
+    if app.is_asked_to_quit { return ui.column(height: :fixed(kept), () => ui.key_help()) }
+    ui.with_size(height: :fit, (_, rows) => {
+      kept = rows
+      ui.key_help()
+    })
+  })
 }
 
 fn complaint(work: Investigation) -> Text {
