@@ -106,6 +106,8 @@ On every one of the 9,999 cases:
   takes back nothing that they said.
 - On a screen of 80 by 24, nothing is cut off in the verdict on the checkout, or in a debrief's row
   or its details. Of the rows with the same function, use and width of result, just one is drawn.
+- On a screen of 80 by 24, a call's pane has room for "Your earlier marks had set it aside." and
+  all the rest. Of the calls of a routine that are as tall, just one is drawn.
 - The number still gives the same fault, order, calls and values, by a saved checksum.
 
 On some cases:
