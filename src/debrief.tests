@@ -1,63 +1,13 @@
 // Plays the debrief on the screen.
 import random
-import extra/term_ui as ui
-import extra/tui { Frame }
 import ./app { App }
 import ./cases { Case, CaseNumber }
 import ./halving
-import ./view { call_pane_words, down, escape, press, up, words }
-
-pub const home = "\x1b[H"
-
-// A list remembers how far it has scrolled only within one session.
-pub type Player { pub app: App, pub session: ui.Session }
-
-pub fn Player.new(number: CaseNumber, size: (Int, Int) = (80, 24)) -> Player {
-  Player { app: App.new(number), session: ui.Session.new(size) }
+import ./helpers {
+  Player, call_pane_words, chosen, details_words, dialog_words, down, escape, home, tree_words, up,
+  words,
 }
-
-pub fn Player.press(edit self, keys: Str) -> Frame {
-  edit app = @app
-  @session.send_keys(keys)
-  @session.render((edit provider) => with ui.View = edit provider { view.show(edit app) })
-}
-
-// Finds a use of a function by searching, and presses some keys there.
-pub fn Player.visit(edit self, name: Str, use: Int = 1, keys: Str = "\r") {
-  _ = @press("/{name}{down.repeat(use - 1)}\r{keys}")
-}
-
-pub fn Player.read(edit self, keys: Str) -> Text { words(@press(keys), (3, 77)) }
-
-// Returns the question about the selected call, and the verdict on it.
-fn Player.accuse(edit self) -> (Text, Text) { (words(@press("a"), (16, 64)), @read("y")) }
-
-pub fn chosen(frame: Frame) -> Text { ui.highlighted_text(frame).words().list().join(" ") }
-
-// Reads each row off the screen as she chooses it, from Home down to the last.
-pub fn Player.rows(edit self) -> List<Text> {
-  var rows = List<Text>(), row = chosen(@press(home))
-  while not row.is_empty() and rows.last() != row {
-    rows.push(row)
-    row = chosen(@press(down))
-  }
-
-  rows
-}
-
-// Returns what the debrief says of a row, which is between the rule under the list and the footer.
-fn Player.details(edit self, row: Size) -> Text { details(@press("{home}{down.repeat(row)}")) }
-
-pub fn details(frame: Frame) -> Text {
-  below = frame.text().cut_text("│ ──────────").1 else panic("there's a rule under the list")
-  var text = ""
-  for line in below.lines()[1..] {
-    if line.contains("↑↓ choose") { break }
-    for char in line.char_list()[4..76] { text.push_char(char) }
-  }
-
-  text.words().list().join(" ")
-}
+import ./view { press }
 
 test "opening what halving opened ties, and her rows are halving's" {
   var player = Player.new(1)
@@ -65,17 +15,17 @@ test "opening what halving opened ties, and her rows are halving's" {
   (question, report) = player.accuse()
   expect not question.contains("closed") and report.contains("A tie.")
   _ = player.press("d")
-  expect player.rows() == [
+  expect player.debrief_rows() == [
     "goods_total $29.65 right 31 → 13",
     "delivery_fee $3.50 wrong 13 → 8",
     "parcel_weight 1950 g wrong 8 → 4",
     "line_weight 1 300 g wrong 4 → 1",
   ]
   for row in 0..4 {
-    expect player.details(row).ends_with("under it. No split was more even.")
+    expect player.debrief_details(row).ends_with("under it. No split was more even.")
   }
 
-  expect player.read(escape) == report
+  expect dialog_words(player.press(escape)) == report
 }
 
 test "an opening that's no longer of a suspect is spare" {
@@ -89,8 +39,8 @@ test "an opening that's no longer of a suspect is spare" {
   player.visit("sales_tax")
   player.visit("line_weight", 2, "")
   expect player.accuse().1.contains("Halving wins this one.")
-  expect player.read("d").contains("7 openings, 2 spare, 0 mistaken marks, 1 hint ")
-  expect player.rows() == [
+  expect dialog_words(player.press("d")).contains("7 openings, 2 spare, 0 mistaken marks, 1 hint ")
+  expect player.debrief_rows() == [
     "sales_tax $1.48 right 31 → 27",
     "tax_rate 5% right spare",
     "delivery_fee $3.50 wrong 27 → 8 hint",
@@ -100,14 +50,15 @@ test "an opening that's no longer of a suspect is spare" {
     "line_weight 2 700 g wrong 3 → 1",
   ]
 
-  expect player.details(0)
+  expect player.debrief_details(0)
     == "It had 4 of the 31 suspects at or under it. Halving would have opened goods_total, with 18."
-  expect player.details(1) == "Your earlier openings had set it aside."
-  expect player.details(2)
+  expect player.debrief_details(1) == "Your earlier openings had set it aside."
+  expect player.debrief_details(2)
     == "Its result should be $4.00. It had 8 of the 27 suspects at or under it. Halving would have opened basket_total, with 12."
 
   // Halving would have taken line_weight 1, which is only as even.
-  expect player.details(5) == "It had 1 of the 4 suspects at or under it. No split was more even."
+  expect player.debrief_details(5)
+    == "It had 1 of the 4 suspects at or under it. No split was more even."
 }
 
 fn after_mistaken_marks() -> Player {
@@ -123,8 +74,8 @@ fn after_mistaken_marks() -> Player {
 test "the debrief points out the mistaken marks that stood, and starts on the first" {
   var player = after_mistaken_marks()
   expect chosen(player.press("d")).starts_with("delivery_fee")
-  expect player.read("").contains("3 openings, 1 spare, 2 mistaken marks, 0 hints")
-  expect player.rows() == [
+  expect dialog_words(player.screen()).contains("3 openings, 1 spare, 2 mistaken marks, 0 hints")
+  expect player.debrief_rows() == [
     "goods_total $29.65 right 31 → 13",
     "delivery_fee $3.50 wrong 13 → 8 marked right",
     "sales_tax $1.48 right spare marked wrong",
@@ -136,13 +87,13 @@ test "the debrief points out the mistaken marks that stood, and starts on the fi
 
 test "nothing that she does after the accusation changes the debrief" {
   var player = after_mistaken_marks()
-  page = player.read("d")
+  page = dialog_words(player.press("d"))
   _ = player.press("\r")
   for name in ["delivery_fee", "goods_total", "postage"] {
     player.visit(name, keys: "\r{each("r", "w", "h")}")
   }
 
-  expect player.read("d") == page
+  expect dialog_words(player.press("d")) == page
 }
 
 test "a blind guess isn't proved, and the debrief lists its proof" {
@@ -151,9 +102,9 @@ test "a blind guess isn't proved, and the debrief lists its proof" {
   (question, report) = player.accuse()
   expect question.contains("4 calls of its proof are closed.") and report.contains("You found it.")
   expect report.contains("You opened 0 calls, and halving opened 5. You hadn't proved it.")
-  page = player.read("d")
+  page = dialog_words(player.press("d"))
   expect page.contains("0 openings, 0 spare,") and not page.contains("opened nothing")
-  expect player.rows() == [
+  expect player.debrief_rows() == [
     "basket_total $44.98 not opened",
     "line_total 1 $13.50 not opened",
     "line_total 2 $22.48 not opened",
@@ -168,7 +119,7 @@ test "a short proof beats halving, and the next case starts with a clean record"
   player.visit("basket_total", keys: "")
   expect player.accuse().1.contains("You opened 4 calls, and halving opened 5. You beat it!")
   _ = player.press("d")
-  expect player.rows() == [
+  expect player.debrief_rows() == [
     "basket_total $44.98 wrong 33 → 14",
     "line_total 3 $9.00 right 14 → 9",
     "line_total 1 $13.50 right 9 → 6",
@@ -179,8 +130,10 @@ test "a short proof beats halving, and the next case starts with a clean record"
   _ = player.press("c")
   expect player.app == App.new(3)
   report = player.accuse().1
-  expect player.read("d").contains("You opened nothing.") and player.rows().is_empty()
-  expect player.read("\r").contains("You opened nothing.") and player.read(escape) == report
+  expect dialog_words(player.press("d")).contains("You opened nothing.")
+    and player.debrief_rows().is_empty()
+  expect dialog_words(player.press("\r")).contains("You opened nothing.")
+    and dialog_words(player.press(escape)) == report
 }
 
 test "spare openings count towards a proof" {
@@ -189,12 +142,13 @@ test "spare openings count towards a proof" {
   player.visit("express_fee", keys: "{down}\r{down}\r{up}")
   expect player.accuse().1.contains("You opened 3 calls, and halving opened 4. You beat it!")
   _ = player.press("d")
-  expect player.rows() == [
+  expect player.debrief_rows() == [
     "delivery_fee $10.60 right 34 → 23",
     "percent_of 3 $3.00 wrong spare",
     "round_cents 3 $3.00 right spare",
   ]
-  expect player.details(1) == "Its result should be $3.30. Your earlier openings had set it aside."
+  expect player.debrief_details(1)
+    == "Its result should be $3.30. Your earlier openings had set it aside."
 }
 
 test "the checkout's proof is the calls that it made" {
@@ -214,7 +168,7 @@ test "the checkout's proof is the calls that it made" {
   (question, report) = player.accuse()
   expect question.contains(closed) and report.contains("You found it.") and report.contains(score)
   _ = player.press("d")
-  expect player.rows() == [
+  expect player.debrief_rows() == [
     "sales_tax $4.71 right 40 → 36",
     "delivery_fee $9.40 right 36 → 24",
     "goods_total $49.43 {last_row}",
@@ -228,9 +182,9 @@ test "a long debrief scrolls, and Escape returns to the tree as it was" {
   player.open_everything()
   player.visit("line_weight", 2, "ay")
   tree = player.press(escape)
-  expect player.read("d").contains("44 openings, 39 spare,")
+  expect dialog_words(player.press("d")).contains("44 openings, 39 spare,")
   expect chosen(player.press(down.repeat(43))) == "round_cents 8 $3.34 right spare"
-  rows = player.rows()
+  rows = player.debrief_rows()
   expect rows.size == 44 and rows.count(row => row.ends_with(" spare")) == 39
   expect rows.filter(row => not row.ends_with(" spare")) == [
     "goods_total $66.81 right 45 → 17",
@@ -254,14 +208,14 @@ test "Enter brings the call into view in the tree, whichever pane had the focus"
   player.open_everything()
   _ = player.press("{home}{each("", "\t")}ayd{down.repeat(43)}")
   tree = player.press("\r")
-  expect words(tree, (0, 36)).contains("percent_of $3.34 round_cents $3.34")
+  expect tree_words(tree).contains("percent_of $3.34 round_cents $3.34")
   expect call_pane_words(tree).contains("round_cents · use 8 of 8")
 }
 
 test "both footers offer the debrief, but only after the accusation" {
   var app = App.new(3)
   expect not words(press(edit app, "")).contains("debrief")
-  expect words(press(edit app, "ay"), (3, 77)).contains("d debrief q quit")
+  expect dialog_words(press(edit app, "ay")).contains("d debrief q quit")
   expect words(press(edit app, escape)).ends_with("d debrief / search b rules ? help q quit")
 }
 
@@ -282,7 +236,7 @@ test "on a small screen, the chosen row is still in view" {
   player.open_everything()
   _ = player.press("ayd")
   for at in 1..45 {
-    expect chosen(player.press("")).starts_with(player.app.work.routine(at).name)
+    expect chosen(player.screen()).starts_with(player.app.work.routine(at).name)
     _ = player.press(down)
   }
 }
@@ -290,8 +244,8 @@ test "on a small screen, the chosen row is still in view" {
 test "before she opens anything, the debrief says so, and Enter doesn't reach the tree" {
   var player = Player.new(1)
   tree = player.press(down)
-  page = player.read("d")
-  expect page.contains("You opened nothing.") and player.read("\r") == page
+  page = dialog_words(player.press("d"))
+  expect page.contains("You opened nothing.") and dialog_words(player.press("\r")) == page
   expect player.press(escape).runs() == tree.runs()
   expect call_pane_words(tree).contains(" goods_total Closed.")
   expect words(tree).contains("Openings: 0")
@@ -302,8 +256,8 @@ test "during a case, the debrief starts on her latest opening, and Enter goes to
   for name in ["goods_total", "delivery_fee"] { player.visit(name, keys: "\rh") }
   frame = player.press("d")
   expect chosen(frame) == "delivery_fee $3.50 wrong 13 → 8 hint"
-  expect details(frame).starts_with("Its result should be $4.00.")
-  expect player.rows()
+  expect details_words(frame).starts_with("Its result should be $4.00.")
+  expect player.debrief_rows()
     == ["goods_total $29.65 right 31 → 13 hint", "delivery_fee $3.50 wrong 13 → 8 hint"]
 
   tree = player.press("{up}\r")
@@ -326,8 +280,9 @@ test "looking after each opening changes neither the verdict nor where the debri
 test "her latest opening is in view, however long the list is" {
   var player = Player.new(3)
   _ = player.press("{down}\rh".repeat(44))
-  expect player.read("d").contains("44 openings, 39 spare, 0 mistaken marks, 44 hints ")
-  expect chosen(player.press("")) == "round_cents 8 $3.34 right spare hint"
+  expect dialog_words(player.press("d"))
+    .contains("44 openings, 39 spare, 0 mistaken marks, 44 hints ")
+  expect chosen(player.screen()) == "round_cents 8 $3.34 right spare hint"
   tree = player.press("{up.repeat(43)}\r")
   expect player.app.dialog is none and call_pane_words(tree).contains(" goods_total Purpose")
   expect chosen(player.press("d")) == "round_cents 8 $3.34 right spare hint"
@@ -340,23 +295,23 @@ test "an opening with no hint isn't judged, and nor is what depends on it, until
   player.visit("delivery_fee")
   player.visit("parcel_weight", keys: "\rh")
   player.visit("member_saving", keys: "\rh")
-  expect player.read("d")
+  expect dialog_words(player.press("d"))
     .contains("5 openings, 2 spare, 0 mistaken marks, 3 hints (going by hints)")
-  expect player.rows() == [
+  expect player.debrief_rows() == [
     "goods_total $29.65 right 31 → 13 hint",
     "basket_total $32.95 ? spare",
     "delivery_fee $3.50 ? 13 → ?",
     "parcel_weight 1950 g wrong ? → ? hint",
     "member_saving $3.30 right spare hint",
   ]
-  expect player.details(2)
+  expect player.debrief_details(2)
     == "A hint, or your accusation, will show whether its result is right. It had 8 of the 13 suspects at or under it. No split was more even."
-  expect player.details(3)
+  expect player.debrief_details(3)
     .ends_with(" g. Whether it was a suspect depends on an earlier opening with no hint.")
 
   _ = player.press(escape)
   player.visit("delivery_fee", keys: "hd")
-  expect player.rows()[2..4]
+  expect player.debrief_rows()[2..4]
     == ["delivery_fee $3.50 wrong 13 → 8 hint", "parcel_weight 1950 g wrong 8 → 4 hint"]
 }
 
@@ -373,7 +328,7 @@ test "the next row that isn't spare starts with an even split's count" {
   player.visit("parcel_weight")
   for name in ["goods_total", "line_weight"] { player.visit(name, keys: "\rh") }
   _ = player.press("d")
-  expect player.rows() == [
+  expect player.debrief_rows() == [
     "delivery_fee $3.50 wrong 31 → 8 hint",
     "parcel_weight 1950 g ? 8 → 4",
     "goods_total $29.65 right spare hint",
@@ -382,7 +337,7 @@ test "the next row that isn't spare starts with an even split's count" {
 
   _ = player.press(escape)
   player.visit("parcel_weight", keys: "hd")
-  expect player.rows()[3] == "line_weight 1 300 g wrong 4 → 1 hint"
+  expect player.debrief_rows()[3] == "line_weight 1 300 g wrong 4 → 1 hint"
 }
 
 // Returns the two sides of a row's arrow, or none if it has no arrow.
@@ -410,18 +365,18 @@ test "each row starts with the count that the last one ended with, and no count 
     }
 
     _ = player.press("d")
-    during = player.rows()
+    during = player.debrief_rows()
     _ = player.press(escape)
     _ = player.press("ayd")
-    after = player.rows()
+    after = player.debrief_rows()
 
-    var shown = "{calls.size}", left = "{calls.size}"
+    var shown = "{calls.size}", remaining = "{calls.size}"
     for place, row in during {
-      (start, end) = counts_in(row) else continue
-      expect start == shown and (start == "?" or start == left)
-      if counts_in(after[place]) is some((_, final)) { left = final }
-      expect end == "?" or end == left
-      shown = end
+      (start, stop) = counts_in(row) else continue
+      expect start == shown and (start == "?" or start == remaining)
+      if counts_in(after[place]) is some((_, final)) { remaining = final }
+      expect stop == "?" or stop == remaining
+      shown = stop
     }
   }
 }
@@ -440,20 +395,22 @@ test "during a case, a row ends with her mark" {
   var player = Player.new(1)
   player.visit("sales_tax", keys: "\rh")
   player.visit("tax_rate", keys: "\rhr")
-  expect player.read("d").contains("2 openings, 1 spare, 0 mistaken marks, 2 hints sales_tax")
-  expect player.rows() == ["sales_tax $1.48 right 31 → 27 hint", "tax_rate 5% right spare hint ✓"]
-  expect player.details(0).ends_with("Halving would have opened goods_total, with 18.")
+  expect dialog_words(player.press("d"))
+    .contains("2 openings, 1 spare, 0 mistaken marks, 2 hints sales_tax")
+  expect player.debrief_rows()
+    == ["sales_tax $1.48 right 31 → 27 hint", "tax_rate 5% right spare hint ✓"]
+  expect player.debrief_details(0).ends_with("Halving would have opened goods_total, with 18.")
 }
 
 test "a row's mark goes when she rubs it out, and when she accuses" {
   var player = Player.new(2)
   player.visit("basket_total", keys: "\rhwd")
-  expect player.rows() == ["basket_total $44.98 wrong 33 → 14 hint ✗"]
+  expect player.debrief_rows() == ["basket_total $44.98 wrong 33 → 14 hint ✗"]
   _ = player.press(escape)
   expect chosen(player.press("wd")) == "basket_total $44.98 wrong 33 → 14 hint"
   _ = player.press(escape)
   _ = player.press("wayd")
-  expect player.rows() == [
+  expect player.debrief_rows() == [
     "basket_total $44.98 wrong 33 → 14 hint",
     "line_total 1 $13.50 not opened",
     "line_total 2 $22.48 not opened",
@@ -465,14 +422,15 @@ test "during a case, a mark is called mistaken only once she has taken the call'
   var player = Player.new(1)
   player.visit("delivery_fee", keys: "\rr")
   player.visit("sales_tax")
-  expect player.read("d")
+  expect dialog_words(player.press("d"))
     .contains("2 openings, 0 spare, 0 mistaken marks, 0 hints (going by hints)")
-  expect player.rows() == ["delivery_fee $3.50 ? 31 → ? ✓", "sales_tax $1.48 ? ? → ?"]
+  expect player.debrief_rows() == ["delivery_fee $3.50 ? 31 → ? ✓", "sales_tax $1.48 ? ? → ?"]
 
   _ = player.press("{home}\r")
   expect chosen(player.press("hd")) == "sales_tax $1.48 ? spare"
-  expect player.read("").contains("2 openings, 1 spare, 1 mistaken mark, 1 hint (going by hints)")
-  expect player.rows()[0] == "delivery_fee $3.50 wrong 31 → 8 hint marked right ✓"
+  expect dialog_words(player.screen())
+    .contains("2 openings, 1 spare, 1 mistaken mark, 1 hint (going by hints)")
+  expect player.debrief_rows()[0] == "delivery_fee $3.50 wrong 31 → 8 hint marked right ✓"
 }
 
 // Both play in one session, since a look could also leave a list scrolled or a pane focused.
@@ -509,6 +467,7 @@ test "during a case, her latest opening is in view on a small screen, and she ca
 test "the longest heading isn't cut off" {
   var player = Player.new(2102)
   _ = player.press("{down}\rhw".repeat(50))
-  expect player.read("{down}\rd").contains(" mistaken marks, 50 hints (going by hints) ")
-  expect player.read("").contains("51 openings, ")
+  expect dialog_words(player.press("{down}\rd"))
+    .contains(" mistaken marks, 50 hints (going by hints) ")
+  expect dialog_words(player.screen()).contains("51 openings, ")
 }

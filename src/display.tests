@@ -7,15 +7,12 @@ import ./app { App }
 import ./cases { Case, CaseNumber }
 import ./faults { Fault }
 import ./halving
+import ./helpers { call_pane_words, dialog_words, down, squeezed, tall_screen, up, words }
 import ./model
 import ./routines { Routine }
 import ./tree { Call }
-import ./view { call_pane_words, down, press, up, words }
+import ./view { press }
 import ./wording
-
-// This has room for the largest tree.
-const tall_screen = (80, 60)
-const dialog_columns = (3, 77)
 
 fn first_case_with(fault: Fault) -> CaseNumber {
   for number in 1..=cases.case_count {
@@ -62,8 +59,6 @@ fn tree_row(frame: Frame, at: Size) -> Text {
 
   row
 }
-
-fn squeezed(text: Str) -> Text { text.words().list().join(" ") }
 
 fn after_accusing(number: CaseNumber) -> App {
   var app = App.new(number)
@@ -274,7 +269,7 @@ test "whichever call she accuses, the whole verdict is true and fits on a standa
   for at in 0..case.calls.size {
     var app = App.new(number)
     app.selected = at
-    report = words(press(edit app, "ay"), dialog_columns)
+    report = dialog_words(press(edit app, "ay"))
     expect report.contains(expected_verdict(case.calls, at))
     expect report.contains("The faulty routine was {fault.routine.name}. It {fault.story}")
     expect report.contains("under it: {expected_halving(case)}c next case")
@@ -298,7 +293,7 @@ test "in every case, nothing in the verdict is cut off on a standard screen" {
 
     app.accuse()
     frame = press(edit app, "")
-    report = words(frame, dialog_columns)
+    report = dialog_words(frame)
     expect frame.text()
       .contains("│ Halving opens the call with nearest to half the suspects at or under it: │")
     expect report.contains(expected_verdict(case.calls, 0)) and report.contains(case.fault.story)

@@ -2,10 +2,10 @@ import random
 import extra/tui { Frame }
 import ./app { App }
 import ./cases { Case }
-import ./debrief { Player }
+import ./helpers { Player, call_pane_words, escape, had_set_aside, tree_words }
 import ./routines { Routine }
 import ./verdict
-import ./view { call_pane_words, escape, press, words }
+import ./view { press }
 import ./wording
 
 test "a mark can be changed or rubbed out, but not the checkout's" {
@@ -59,14 +59,10 @@ test "in every case, marking each opening truly leaves the suspects that the fin
   }
 }
 
-pub const had_set_aside = "Your earlier marks had set it aside."
-
-fn tree_words(frame: Frame) -> Text { words(frame, (0, 36)) }
-
 // Goes to a function's first use, and presses some keys there.
 fn screen_at(edit player: Player, name: Str, keys: Str = "") -> Frame {
   player.visit(name, keys: keys)
-  player.press("")
+  player.screen()
 }
 
 // In case 16, both of these calls are wrong, and neither is under the other.
@@ -86,7 +82,7 @@ test "a mark on a call that was set aside shows, but changes no suspects" {
   expect tree_words(screen_at(edit player, "percent_of")).contains(" ✗ round_cents (1) ")
 
   _ = player.press("ayd")
-  rows = player.rows()
+  rows = player.debrief_rows()
   expect rows[0].starts_with("percent_of 1 ") and rows[0].ends_with(" 41 → 2")
   expect rows[1].starts_with("sales_tax ") and rows[1].ends_with(" spare")
 

@@ -2,12 +2,7 @@
 import extra/term_ui as ui
 import extra/tui { Frame }
 import ./app { Dialog }
-import ./debrief { Player, home }
-import ./view { down, escape, up, words }
-
-const end = "\x1b[F"
-const page_up = "\x1b[5~"
-const page_down = "\x1b[6~"
+import ./helpers { Player, down, end, escape, home, page_down, page_up, squeezed, up, words }
 
 // Returns the rows inside the top dialog's border, without a scrollbar. Its corners are the only
 // ones that are cyan, since it has the focus.
@@ -73,7 +68,7 @@ table way_in(dialog: Dialog) -> (Str, Str) {
 
 const widths = [40, 41, 47, 50, 60, 61, 75, 76, 80, 120]
 
-fn joined(rows: [Text]) -> Text { rows.join(" ").words().list().join(" ") }
+fn joined(rows: [Text]) -> Text { squeezed(rows.join(" ")) }
 
 test "on any screen of 40 by 10 or more, every dialog's keys are in view wherever it's scrolled to" {
   set_time_limit(120s)
@@ -102,7 +97,7 @@ fn above_keys(rows: [Text]) -> List<Text> {
 }
 
 fn expect_scrolls_through(edit player: Player, text: [Text]) {
-  shown = above_keys(dialog_rows(player.press(""))).size
+  shown = above_keys(dialog_rows(player.screen())).size
   last = text.size - shown
   expect shown > 0 and last > 0
 
@@ -149,5 +144,5 @@ test "a dialog starts or stops scrolling as the screen is resized" {
   player.session.resize((60, 12))
   expect words(player.press(end)).contains("↑↓ scroll")
   player.session.resize((80, 24))
-  expect player.press("").runs() == plain.runs()
+  expect player.screen().runs() == plain.runs()
 }

@@ -4,13 +4,16 @@
 import random
 import ./app { App }
 import ./cases { Case, CaseNumber }
-import ./debrief
 import ./display { due, is_guilty, is_wrong, name, returned }
 import ./halving
-import ./marks { Mark, had_set_aside }
+import ./helpers {
+  call_pane_words, chosen, details_words, dialog_words, down, had_set_aside, home, question_words,
+  set_aside, words,
+}
+import ./marks { Mark }
 import ./replay { Step }
 import ./tree { Call, root }
-import ./view { call_pane_words, down, press, set_aside, words }
+import ./view { press }
 
 table Key   | typed: Str {
   open      | "\r"
@@ -158,9 +161,9 @@ fn expect_ending_agrees(take app: App, game: Game, accused: Size) {
     else => " {closed.size} calls of its proof are closed."
   }
 
-  expect words(press(edit ending, "a"), (16, 64)).contains("were right.{warning} You get one")
+  expect question_words(press(edit ending, "a")).contains("were right.{warning} You get one")
   count = halving.solve(game.calls).openings.size
-  expect words(press(edit ending, "y"), (3, 77))
+  expect dialog_words(press(edit ending, "y"))
     .contains("and halving opened {count}.{game.remark(accused, count)} Halving opens")
 
   not_opened = if is_guilty(game.calls, accused) { closed } else { [] }
@@ -180,7 +183,7 @@ fn expect_debrief_agrees(take app: App, game: Game, not_opened: [Size]) {
   mistakes =
     openings.count(at => game.is_misjudged(at)).with_noun("mistaken mark", "mistaken marks")
   hints = game.hinted.size.with_noun("hint", "hints")
-  expect words(frame, (3, 77)).contains(
+  expect dialog_words(frame).contains(
     " {openings.size.with_noun("opening", "openings")}, {spare} spare, {mistakes}, {hints} "
   )
   expect words(frame).contains(" (going by hints) ") == openings.any(at => not game.is_judged(at))
@@ -188,12 +191,12 @@ fn expect_debrief_agrees(take app: App, game: Game, not_opened: [Size]) {
   if rows.is_empty() { return }
 
   first_mistake = openings.find_where(at => game.is_misjudged(at)) else 0
-  expect debrief.chosen(frame) == rows[if game.is_over { first_mistake } else { rows.size - 1 }].0
+  expect chosen(frame) == rows[if game.is_over { first_mistake } else { rows.size - 1 }].0
 
   // One ↓ too many shows that there's no further row.
   for place in 0..=rows.size {
-    shown = press(edit looking, if place == 0 { debrief.home } else { down })
-    expect (debrief.chosen(shown), debrief.details(shown)) == rows[min(place, rows.size - 1)]
+    shown = press(edit looking, if place == 0 { home } else { down })
+    expect (chosen(shown), details_words(shown)) == rows[min(place, rows.size - 1)]
   }
 }
 
@@ -238,7 +241,7 @@ fn expect_game_agrees(number: CaseNumber, moves: [Move]) {
     expect_ending_agrees(app, game, accused)
   }
 
-  expect words(press(edit app, "ay"), (3, 77)).contains("You opened {calls}{hints}, and")
+  expect dialog_words(press(edit app, "ay")).contains("You opened {calls}{hints}, and")
 }
 
 test "any game agrees with the plain model" (number: CaseNumber, moves: Moves) {

@@ -1,27 +1,25 @@
 // Plays the question that q asks before it throws a case away.
 import random
-import extra/tui { Event, Frame }
 import ./cases { CaseNumber }
-import ./debrief { Player }
-import ./view { down, escape, words }
+import ./helpers { Player, dialog_words, down, escape, question_words, words }
 
 const question = "Quit case 16?"
 
 test "q asks first in the tree and in the help, and only q and Escape answer" {
   var player = Player.new(16)
   player.visit("goods_total", keys: "\rw")
-  tree = player.press("")
+  tree = player.screen()
   asked = player.press("q")
   expect not player.session.has_quit() and words(asked).contains(question)
-  expect words(asked, (16, 64)).contains("Your openings and marks won't be saved.")
-  expect words(asked, (16, 64)).contains("q quit escape go back")
+  expect question_words(asked).contains("Your openings and marks won't be saved.")
+  expect question_words(asked).contains("q quit escape go back")
   for key in ["y", "\r", "w"] { expect player.press(key).runs() == asked.runs() }
   expect player.press(escape).runs() == tree.runs()
 
   help = player.press("?")
-  expect player.read("q").contains(question)
+  expect dialog_words(player.press("q")).contains(question)
   expect player.press(escape).runs() == help.runs()
-  expect player.read("q").contains(question) and not player.session.has_quit()
+  expect dialog_words(player.press("q")).contains(question) and not player.session.has_quit()
   _ = player.press("q")
   expect player.session.has_quit()
 }
@@ -43,11 +41,6 @@ test "q quits at once before her first opening, and after her accusation" {
   expect player.session.has_quit()
 }
 
-fn send(edit player: Player, event: Event) -> Frame {
-  player.session.send_event(event)
-  player.press("")
-}
-
 // Opens a call, and then presses whatever the screen listens for, short of quitting or accusing. So
 // it reaches any dialog, and any key, that's added later. It looks at each screen on the way.
 fn wander(number: CaseNumber, size: (Int, Int), look: fn(Player)) {
@@ -55,8 +48,8 @@ fn wander(number: CaseNumber, size: (Int, Int), look: fn(Player)) {
   _ = player.press("{down}\r")
   for _ in 0..40 {
     look(player)
-    events = player.session.active_events().filter(event => event is not :key(:char('q' | 'y'), _))
-    _ = send(edit player, events[rng.below(events.size)])
+    events = player.choices()
+    _ = player.send(events[rng.below(events.size)])
   }
 }
 
@@ -67,7 +60,7 @@ test "in the middle of a case, no single key on any screen throws her work away"
   wander(each(1..=4), each(sizes), player => {
     for event in player.session.active_events() {
       var slipped = player
-      _ = send(edit slipped, event)
+      _ = slipped.send(event)
       expect not slipped.session.has_quit() and slipped.app.number == player.app.number
       expect slipped.app.work.openings.starts_with(player.app.work.openings)
     }
@@ -87,7 +80,7 @@ test "wherever she's asked, no other key answers, and Escape brings back her cas
   wander(number, each(sizes), player => {
     if player.app.dialog is not (none | some(:help)) { return }
     var asked = player
-    before = asked.press("")
+    before = asked.screen()
     frame = asked.press("q")
     expect words(frame).contains("Quit case {number}?")
     expect words(frame).contains("q quit escape go back")

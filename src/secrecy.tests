@@ -6,6 +6,7 @@ import extra/term_ui as ui
 import extra/tui { Event, Run }
 import ./app { App }
 import ./cases { Case, CaseNumber }
+import ./helpers { standard_screen, tall_screen, up }
 import ./investigation { Investigation }
 import ./view
 
@@ -76,7 +77,7 @@ fn expect_twin_looks_the_same(number: CaseNumber, size: (Int, Int), scene: fn(ed
 
 test "no key at a closed call gives anything away" {
   set_time_limit(120s)
-  expect_twin_looks_the_same(each(1, 3), (80, 24), (edit student) => {
+  expect_twin_looks_the_same(each(1, 3), standard_screen, (edit student) => {
     events = student.choices().filter(event => event is not :key(:enter | :char(' '), _))
     for at in 0..student.app.work.call_count() {
       for event in events {
@@ -93,7 +94,7 @@ test "an opening, a mark or a hint gives away nothing about any other call" {
   set_time_limit(120s)
   number = each(4..=6)
   keys = each("\r", "\rr", "\rw", "\rh")
-  expect_twin_looks_the_same(number, (80, 60), (edit student) => {
+  expect_twin_looks_the_same(number, tall_screen, (edit student) => {
     for at in 0..student.app.work.call_count() {
       student.go_to(at)
       if at % 3 == number % 3 { student.press(keys) }
@@ -107,13 +108,13 @@ test "the debrief gives away nothing about an opening that has no hint" {
   set_time_limit(120s)
   number = each(1..=4)
   share = each(0.0, 0.5, 0.8, 1.0)
-  expect_twin_looks_the_same(number, (80, 24), (edit student) => {
+  expect_twin_looks_the_same(number, standard_screen, (edit student) => {
     var rng = random.new(number)
     for _ in 0..10 {
       student.go_to(rng.below(student.app.work.call_count()))
       student.press("\r{if rng.chance(share) { "h" } else { "" }}{["", "r", "w"][rng.below(3)]}d")
       expect student.app.dialog == :debrief
-      for _ in 0..student.app.work.openings.size { student.press(view.up) }
+      for _ in 0..student.app.work.openings.size { student.press(up) }
     }
   })
 }

@@ -1,16 +1,11 @@
 // A Session runs the view with no terminal.
 import extra/tui { Frame }
 import ./cases { Case }
+import ./helpers {
+  call_pane_words, dialog_words, down, end, escape, left, page_down, question_words, right,
+  set_aside, squeezed, tall_screen, tree_words, up, words,
+}
 import ./verdict
-
-pub const up = "\x1b[A"
-pub const down = "\x1b[B"
-const right = "\x1b[C"
-const left = "\x1b[D"
-pub const escape = "\x1b"
-
-pub const set_aside =
-  "Your marks set it aside. If they're true, a guilty call is among the suspects that are left."
 
 pub fn press(edit app: App, keys: Str, size: (Int, Int) = (80, 24)) -> Frame {
   var session = ui.Session.new(size)
@@ -18,29 +13,12 @@ pub fn press(edit app: App, keys: Str, size: (Int, Int) = (80, 24)) -> Frame {
   session.render((edit provider) => with ui.View = edit provider { show(edit app) })
 }
 
-// Returns the words in one box or across the screen, without borders or line breaks.
-pub fn words(frame: Frame, columns: (Int, Int) = (0, 80)) -> Text {
-  var text = ""
-  for line in frame.text().lines() {
-    for column, char in line.char_list() {
-      is_shown = columns.0 <= column < columns.1 and char is not '─'..='╿'
-      text.push_char(if is_shown { char } else { ' ' })
-    }
-
-    text.push(' ')
-  }
-
-  text.words().list().join(" ")
-}
-
-pub fn call_pane_words(frame: Frame) -> Text { words(frame, (36, 80)) }
-
 test "a case begins with the wrong total, the open checkout and the tree" {
   var app = App.new(3)
   frame = press(edit app, "")
   expect words(frame)
     .starts_with("Case 3 The total came to $79.15, but should be $79.65. Openings: 0")
-  expect words(frame, (0, 36)).contains("checkout $79.15 ✗ goods_total (28) basket_total (23)")
+  expect tree_words(frame).contains("checkout $79.15 ✗ goods_total (28) basket_total (23)")
   expect frame.text().contains("│ │ │ └ bulk_saving")
   expect call_pane_words(frame).contains("Result $79.15 should be $79.65")
 }
@@ -76,7 +54,7 @@ test "an open call fits on a standard screen, with the values that the run gave 
   for at, call in Case.numbered(number).calls {
     app.selected = at
     routine = call.request.routine()
-    inputs = wording.inputs(call.request).join(" ").words().list().join(" ")
+    inputs = squeezed(wording.inputs(call.request).join(" "))
     value = wording.value(call.result, routine.unit)
     shown = call_pane_words(press(edit app, "\r"))
     expect shown.contains("Purpose {routine.purpose} Inputs {inputs} Result {value} ")
@@ -104,7 +82,7 @@ test "line_total's purpose says that free units aren't in the amount for bulk_sa
 // In case 3, line_weight leaves out the free mugs. That's row 32, under parcel_weight in row 30.
 fn accuse_in_case_3(edit app: App, row: Size) -> Text {
   app = App.new(3)
-  words(press(edit app, down.repeat(row) + "ay"), (3, 77))
+  dialog_words(press(edit app, down.repeat(row) + "ay"))
 }
 
 test "accusing the guilty call wins" {
@@ -141,7 +119,7 @@ test "the question counts the closed calls of the proof, whether or not the call
     ("/goods\r\r/delivery\r\r/sales\r\r{left}", "were right. You get one"),
   )
   var app = App.new(3)
-  expect words(press(edit app, keys + "a"), (16, 64)).contains(expected)
+  expect question_words(press(edit app, keys + "a")).contains(expected)
   _ = press(edit app, "y")
   expect app.work.outcome is not none
 }
@@ -240,7 +218,7 @@ test "the report sets her openings beside halving's" {
   )
   var app = App.new(3)
   report =
-    words(press(edit app, "{down}\r".repeat(count - 1) + down.repeat(33 - count) + "\ray"), (3, 77))
+    dialog_words(press(edit app, "{down}\r".repeat(count - 1) + down.repeat(33 - count) + "\ray"))
   expect report.contains(expected)
   expect report.contains("basket_total $70.33 right 45 → 22")
   expect report.contains("line_weight 1750 g wrong 4 → 1")
@@ -249,8 +227,7 @@ test "the report sets her openings beside halving's" {
 test "a right accusation of a closed call isn't proved, whichever count is lower" {
   count = each(0, 4, 5, 6)
   var app = App.new(3)
-  report =
-    words(press(edit app, "{down}\r".repeat(count) + down.repeat(32 - count) + "ay"), (3, 77))
+  report = dialog_words(press(edit app, "{down}\r".repeat(count) + down.repeat(32 - count) + "ay"))
   expect report.contains("You found it.")
   expect report.contains("You opened {count} calls, and halving opened 5. You hadn't proved it.")
 }
@@ -261,7 +238,7 @@ test "each call that it made has to be open too, and marks and hints make no dif
   notes = each("", "r", "w", "h")
   var app = App.new(2)
   _ = press(edit app, "/basket\r\r{notes}{right}\r{notes}n\r{notes}n{last}{notes}{left}")
-  expect words(press(edit app, "ay"), (3, 77)).contains("and halving opened 5. {expected}")
+  expect dialog_words(press(edit app, "ay")).contains("and halving opened 5. {expected}")
 }
 
 test "a wrong guess doesn't beat halving" {
@@ -281,7 +258,7 @@ test "n and N go round the uses of the selected function, and open none" {
 
 test "a search lists the selected function's uses, with values only for the open ones" {
   var app = App.new(3)
-  found = words(press(edit app, down.repeat(5) + "\r/"), (3, 77))
+  found = dialog_words(press(edit app, down.repeat(5) + "\r/"))
   expect found.contains("percent_of in sale_price $0.94 amount $3.75, percent 25")
   expect found.contains("percent_of in sales_tax closed") and found.count("percent_of in") == 8
   expect found.count(" closed") == 7
@@ -405,13 +382,13 @@ test "the call that's judged is the one that she was asked about, whatever she h
   mark = each("r", "w")
   _ = press(edit app, "/parcel\r\r{mark}{down}{down}\rw{left}")
   expect words(press(edit app, "a")).contains("Accuse this call of parcel_weight?")
-  expect words(press(edit app, "y"), (3, 77))
+  expect dialog_words(press(edit app, "y"))
     .contains("misled by one that it made. parcel_weight returned 4900 g")
 }
 
 test "the rule book has every purpose, and costs no openings" {
   var app = App.new(3)
-  book = words(press(edit app, "b", (80, 60)), (3, 77))
+  book = dialog_words(press(edit app, "b", tall_screen))
   for routine in Routine.all { expect book.contains("{routine.name} {routine.purpose}") }
   expect words(press(edit app, down.repeat(30))).contains("round_cents Rounds to")
   _ = press(edit app, escape)
@@ -420,7 +397,7 @@ test "the rule book has every purpose, and costs no openings" {
 
 test "the help fits on a standard screen" {
   var app = App.new(3)
-  page = words(press(edit app, "?"), (3, 77))
+  page = dialog_words(press(edit app, "?"))
   expect page.contains("One routine in") and page.contains("halve them each time. ↑↓ ←→ move")
   expect page.contains("Its proof is that call and each call it made. To beat or tie")
   expect page.contains("open all its proof before you accuse. Open a call")
@@ -445,10 +422,10 @@ test "before she opens anything, the only value on any page is the checkout's" {
     app.go_to(at)
 
     // These are the two totals in the header, and the checkout's row in the tree.
-    page = words(press(edit app, "rwh", (80, 60)))
+    page = words(press(edit app, "rwh", tall_screen))
     expect page.count("$") == 3
       and not [" g ", " kg ", "%", " units "].any(unit => page.contains(unit))
-    search = words(press(edit app, "/", (80, 60)))
+    search = words(press(edit app, "/", tall_screen))
     expect search.count("$") == 3 and search.count(" closed") == app.uses().0.size
   }
 }
@@ -460,8 +437,8 @@ const keys_to_try = [
   down,
   left,
   right,
-  "\x1b[6~",
-  "\x1b[F",
+  page_down,
+  end,
   "\t",
   escape,
   "\r",
@@ -522,7 +499,7 @@ test "a student who halves by the screen's counts ties with halving" {
   }
 
   app.go_to(app.marks.findings(app.work.parents()).wrong)
-  report = words(press(edit app, "ay"), (3, 77))
+  report = dialog_words(press(edit app, "ay"))
   expect report.contains("You found it.") and report.contains("A tie.")
   expect report.contains("c next case")
 }

@@ -1,0 +1,149 @@
+// What the tests share: the keys, a player who presses them, and ways to read the screen.
+import extra/term_ui as ui
+import extra/tui { Event, Frame }
+import ./app { App }
+import ./cases { CaseNumber }
+import ./view
+
+// What a terminal sends for each key. Escape has to be the last key of a `press`, since it's read
+// as Alt if another comes with it.
+pub const up = "\x1b[A"
+pub const down = "\x1b[B"
+pub const right = "\x1b[C"
+pub const left = "\x1b[D"
+pub const home = "\x1b[H"
+pub const end = "\x1b[F"
+pub const page_up = "\x1b[5~"
+pub const page_down = "\x1b[6~"
+pub const backspace = "\x7f"
+pub const escape = "\x1b"
+
+// The mouse's columns and rows count from 1.
+pub fn click(column: Int, row: Int) -> Text { "\x1b[<0;{column};{row}M\x1b[<0;{column};{row}m" }
+
+pub fn wheel_up(column: Int, row: Int) -> Text { "\x1b[<64;{column};{row}M" }
+
+pub fn wheel_down(column: Int, row: Int) -> Text { "\x1b[<65;{column};{row}M" }
+
+pub const standard_screen = (80, 24)
+pub const tall_screen = (80, 60)  // This has room for the largest tree.
+
+// Plays the game with no terminal. The session keeps the focus, and how far each list has scrolled.
+pub type Player { pub app: App, pub session: ui.Session }
+
+pub fn Player.new(number: CaseNumber, size: (Int, Int) = standard_screen) -> Player {
+  Player { app: App.new(number), session: ui.Session.new(size) }
+}
+
+pub fn Player.screen(edit self) -> Frame {
+  edit app = @app
+  @session.render((edit provider) => with ui.View = edit provider { view.show(edit app) })
+}
+
+pub fn Player.press(edit self, keys: Str) -> Frame {
+  @session.send_keys(keys)
+  @screen()
+}
+
+pub fn Player.send(edit self, event: Event) -> Frame {
+  @session.send_event(event)
+  @screen()
+}
+
+// Finds a use of a function by searching, and presses some keys there.
+pub fn Player.visit(edit self, name: Str, use: Int = 1, keys: Str = "\r") {
+  _ = @press("/{name}{down.repeat(use - 1)}\r{keys}")
+}
+
+// Returns the question about the selected call, and the verdict on it.
+pub fn Player.accuse(edit self) -> (Text, Text) {
+  (question_words(@press("a")), dialog_words(@press("y")))
+}
+
+// Returns what the screen listens for, so that a key that's added later is tried too. It leaves out
+// q and y, which end the game and the case.
+pub fn Player.choices(self) -> List<Event> {
+  @session.active_events().filter(event => event is not :key(:char('q' | 'y'), _))
+}
+
+// Reads each row of the debrief as she chooses it, from Home down to the last.
+pub fn Player.debrief_rows(edit self) -> List<Text> {
+  var rows = List<Text>(), row = chosen(@press(home))
+  while not row.is_empty() and rows.last() != row {
+    rows.push(row)
+    row = chosen(@press(down))
+  }
+
+  rows
+}
+
+pub fn Player.debrief_details(edit self, row: Size) -> Text {
+  details_words(@press("{home}{down.repeat(row)}"))
+}
+
+// Where things are on a screen that's 80 wide.
+data Columns { start: Size, end: Size }
+
+const whole_screen = Columns { start: 0, end: 80 }
+const tree_pane = Columns { start: 0, end: 36 }
+const call_pane = Columns { start: 36, end: 80 }
+const wide_dialog = Columns { start: 3, end: 77 }
+const narrow_dialog = Columns { start: 16, end: 64 }
+const debrief_text = Columns { start: 4, end: 76 }
+
+// Each of these reads the screen or one part of it, without borders or line breaks.
+pub fn words(frame: Frame) -> Text { words_in(frame, whole_screen) }
+
+pub fn tree_words(frame: Frame) -> Text { words_in(frame, tree_pane) }
+
+pub fn call_pane_words(frame: Frame) -> Text { words_in(frame, call_pane) }
+
+pub fn dialog_words(frame: Frame) -> Text { words_in(frame, wide_dialog) }
+
+// This is for the questions before an accusation and before quitting.
+pub fn question_words(frame: Frame) -> Text { words_in(frame, narrow_dialog) }
+
+// Returns the highlighted row of the tree, a search or the debrief.
+pub fn chosen(frame: Frame) -> Text { squeezed(ui.highlighted_text(frame)) }
+
+// Returns what the debrief says of its chosen row, between the rule under the list and the keys.
+pub fn details_words(frame: Frame) -> Text {
+  below = frame.text().cut_text("│ ──────────").1 else panic("there's a rule under the list")
+  var text = ""
+  for line in below.lines()[1..] {
+    if line.contains("↑↓ choose") { break }
+    text.add(part_of(line, debrief_text))
+  }
+
+  squeezed(text)
+}
+
+pub fn squeezed(text: Str) -> Text { text.words().list().join(" ") }
+
+fn words_in(frame: Frame, columns: Columns) -> Text {
+  squeezed(frame.text().lines().map(line => without_borders(part_of(line, columns))).join(" "))
+}
+
+fn part_of(line: Str, columns: Columns) -> Text {
+  var text = ""
+  for column, char in line.char_list() {
+    if columns.start <= column < columns.end { text.push_char(char) }
+  }
+
+  text
+}
+
+fn without_borders(line: Str) -> Text {
+  var text = ""
+  for char in line.chars {
+    text.push_char(if char is '─'..='╿' { ' ' } else { char })
+  }
+
+  text
+}
+
+// The two sentences that a call's pane has for a call that her marks set aside.
+pub const set_aside =
+  "Your marks set it aside. If they're true, a guilty call is among the suspects that are left."
+
+pub const had_set_aside = "Your earlier marks had set it aside."
