@@ -7,7 +7,6 @@ import ./helpers {
   Player, call_pane_words, chosen, details_words, dialog_words, down, escape, home, tree_words, up,
   words,
 }
-import ./view { press }
 
 test "opening what halving opened ties, and her rows are halving's" {
   var player = Player.new(1)
@@ -213,10 +212,10 @@ test "Enter brings the call into view in the tree, whichever pane had the focus"
 }
 
 test "both footers offer the debrief, but only after the accusation" {
-  var app = App.new(3)
-  expect not words(press(edit app, "")).contains("debrief")
-  expect dialog_words(press(edit app, "ay")).contains("d debrief q quit")
-  expect words(press(edit app, escape)).ends_with("d debrief / search b rules ? help q quit")
+  var player = Player.new(3)
+  expect not words(player.screen()).contains("debrief")
+  expect dialog_words(player.press("ay")).contains("d debrief q quit")
+  expect words(player.press(escape)).ends_with("d debrief / search b rules ? help q quit")
 }
 
 test "on any screen, she can choose any row and go to it, from the verdict or the tree" {

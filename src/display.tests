@@ -7,11 +7,13 @@ import ./app { App }
 import ./cases { Case, CaseNumber }
 import ./faults { Fault }
 import ./halving
-import ./helpers { call_pane_words, dialog_words, down, squeezed, tall_screen, up, words }
+import ./helpers {
+  Player, backspace, call_pane_words, click, dialog_words, down, escape, page_down, page_up,
+  squeezed, standard_screen, tall_screen, up, wheel_down, wheel_up, words,
+}
 import ./model
 import ./routines { Routine }
 import ./tree { Call }
-import ./view { press }
 import ./wording
 
 fn first_case_with(fault: Fault) -> CaseNumber {
@@ -60,19 +62,19 @@ fn tree_row(frame: Frame, at: Size) -> Text {
   row
 }
 
-fn after_accusing(number: CaseNumber) -> App {
-  var app = App.new(number)
-  _ = press(edit app, "ay\x1b")
-  app
+fn after_accusing(number: CaseNumber, size: (Int, Int) = standard_screen) -> Player {
+  var player = Player.new(number, size)
+  _ = player.press("ay{escape}")
+  player
 }
 
 test "each call's row has its depth and its result, and after the verdict, whether it's guilty" {
   number = first_case_with(each(Fault.all))
   calls = Case.numbered(number).calls
-  var playing = App.new(number), over = after_accusing(number)
-  for at in 0..calls.size { playing.work.open(at) }
-  over.selected = 0
-  (before, after) = (press(edit playing, "", tall_screen), press(edit over, "", tall_screen))
+  var playing = Player.new(number, tall_screen), over = after_accusing(number, tall_screen)
+  for at in 0..calls.size { playing.app.work.open(at) }
+  over.app.selected = 0
+  (before, after) = (playing.screen(), over.screen())
   expect words(before).contains("came to {returned(calls[0])}, but should be {due(calls[0])}.")
 
   for at, call in calls {
@@ -90,13 +92,13 @@ test "after the verdict, each call shows its right result and what its own calls
   set_time_limit(120s)
   number = first_case_with(each(Fault.all))
   calls = Case.numbered(number).calls
-  var app = after_accusing(number)
+  var player = after_accusing(number)
   for at, call in calls {
-    app.selected = at
+    player.app.selected = at
     check = if is_wrong(call) { "should be {due(call)}" } else { "is right" }
     made = made_by(calls, at).map(child => "{name(child)} {returned(child)}")
     list = if made.is_empty() { "none" } else { made.join(" ") }
-    shown = call_pane_words(press(edit app, ""))
+    shown = call_pane_words(player.screen())
     expect shown.contains("Result {returned(call)} {check} Calls it made {list} ")
     expect shown.contains("This call is guilty.") == is_guilty(calls, at)
   }
@@ -119,15 +121,15 @@ test "a search finds each use of a function, with its caller, its result and its
   set_time_limit(120s)
   number = each(1..=5)
   calls = Case.numbered(number).calls
-  var app = after_accusing(number)
+  var player = after_accusing(number)
   for routine in Routine.all {
     uses = tree.positions(calls, call => call.request.routine() == routine)
-    app.dialog = none
-    _ = press(edit app, "/{routine.name}")
-    expect app.search_results() == uses
+    player.app.dialog = none
+    _ = player.press("/{routine.name}")
+    expect player.app.search_results() == uses
     for at in uses {
-      expect chosen_use(press(edit app, "")) == expected_use(calls, at)
-      _ = press(edit app, down)
+      expect chosen_use(player.screen()) == expected_use(calls, at)
+      _ = player.press(down)
     }
   }
 }
@@ -144,75 +146,69 @@ test "in every case, a search shows an open use in full, and on one row if it fi
       if kinds.has(kind) { continue }
       kinds.add(kind)
 
-      var app = App.new(number)
-      app.selected = at
-      expect chosen_use(press(edit app, "\r/")) == expected_use(calls, at)
+      var player = Player.new(number)
+      player.app.selected = at
+      expect chosen_use(player.press("\r/")) == expected_use(calls, at)
     }
   }
-}
-
-// A list remembers how far it has scrolled only within one session.
-fn draw(edit session: ui.Session, edit app: App) -> Frame {
-  session.render((edit provider) => with ui.View = edit provider { view.show(edit app) })
 }
 
 test "↓ and ↑ move by a whole use, and bring it wholly into view" {
   calls = Case.numbered(3).calls
-  var app = after_accusing(3), session = ui.Session.new(each((80, 24), (81, 25), (200, 60)))
-  session.send_keys("/_")
+  var player = after_accusing(3, each((80, 24), (81, 25), (200, 60)))
+  _ = player.press("/_")
 
   // These are all the calls but checkout and postage.
   uses = tree.positions(calls, call => name(call).contains("_"))
-  expect uses.size == 43
-    and chosen_use(draw(edit session, edit app)) == expected_use(calls, uses[0])
+  expect uses.size == 43 and chosen_use(player.screen()) == expected_use(calls, uses[0])
   for (key, path) in [(down, copy uses[1..]), (up, uses[..42].reversed()), (down, copy uses[1..])] {
     for at in path {
-      session.send_keys(key)
-      expect chosen_use(draw(edit session, edit app)) == expected_use(calls, at)
+      expect chosen_use(player.press(key)) == expected_use(calls, at)
     }
   }
 
-  session.send_keys("\r")
-  _ = draw(edit session, edit app)
-  expect app.dialog is none and app.selected == 44 and name(calls[44]) == "round_cents"
+  _ = player.press("\r")
+  expect player.app.dialog is none
+    and player.app.selected == 44
+    and name(calls[44]) == "round_cents"
   expect calls[44].parent == 43 and calls[43].parent == 41 and name(calls[41]) == "sales_tax"
 }
 
 // These move through a search's uses, or change what it finds. The last four are the wheel, and
 // clicks on the top and bottom rows, where a use may be only partly in view.
-const search_keys = [
+const search_keys: List<Text> = [
   up,
   down,
-  "\x1b[5~",
-  "\x1b[6~",
+  page_up,
+  page_down,
   "_",
   "t",
-  "\x7f",
-  "\x1b[<64;10;12M",
-  "\x1b[<65;10;12M",
-  "\x1b[<0;10;8M\x1b[<0;10;8m",
-  "\x1b[<0;10;18M\x1b[<0;10;18m",
+  backspace,
+  wheel_up(10, 12),
+  wheel_down(10, 12),
+  click(10, 8),
+  click(10, 18),
 ]
 
 test "however she moves through a search, the chosen use is wholly in view" {
   set_time_limit(120s)
   number = each(1..=10)
   calls = Case.numbered(number).calls
-  var app = after_accusing(number), session = ui.Session.new((80, 24)), rng = random.new(number)
-  session.send_keys("/_")
+  var player = after_accusing(number), rng = random.new(number)
+  player.session.send_keys("/_")
   for _ in 0..200 {
-    frame = draw(edit session, edit app)
-    if app.search_results().get(app.search.row) is some(at) {
+    frame = player.screen()
+    if player.app.search_results().get(player.app.search.row) is some(at) {
       expect chosen_use(frame) == expected_use(calls, at)
-      session.send_keys(search_keys[rng.below(search_keys.size)])
+      player.session.send_keys(search_keys[rng.below(search_keys.size)])
     } else {
-      session.send_keys("\x7f")
+      player.session.send_keys(backspace)
     }
 
     if rng.chance(0.1) {
-      session.resize((30, 8))
-      _ = draw(edit session, edit app)
-      session.resize((80, 24))
+      player.session.resize((30, 8))
+      _ = player.screen()
+      player.session.resize(standard_screen)
     }
   }
 }
@@ -252,10 +248,12 @@ test "in every case, a wrong accusation leads to a guilty call with only wrong c
 fn expected_halving(case: Case) -> Text {
   var steps = "", suspects = case.calls.size
   for opening in halving.solve(case.calls).openings {
-    (call, left) = (case.calls[opening.at], opening.suspects_left)
+    (call, remaining) = (case.calls[opening.at], opening.suspects_left)
     finding = if is_wrong(call) { "wrong" } else { "right" }
-    steps.add("{name(call)} {returned(call)} {finding} {suspects} → {left} {"■".repeat(left)} ")
-    suspects = left
+    steps.add(
+      "{name(call)} {returned(call)} {finding} {suspects} → {remaining} {"■".repeat(remaining)} "
+    )
+    suspects = remaining
   }
 
   steps
@@ -267,15 +265,15 @@ test "whichever call she accuses, the whole verdict is true and fits on a standa
   number = first_case_with(fault)
   case = Case.numbered(number)
   for at in 0..case.calls.size {
-    var app = App.new(number)
-    app.selected = at
-    report = dialog_words(press(edit app, "ay"))
+    var player = Player.new(number)
+    player.app.selected = at
+    report = dialog_words(player.press("ay"))
     expect report.contains(expected_verdict(case.calls, at))
     expect report.contains("The faulty routine was {fault.routine.name}. It {fault.story}")
     expect report.contains("under it: {expected_halving(case)}c next case")
 
-    _ = press(edit app, "\x1b")
-    expect app.selected
+    _ = player.press(escape)
+    expect player.app.selected
       == if is_guilty(case.calls, at) { at } else { halving.solve(case.calls).accused }
   }
 }
@@ -285,14 +283,14 @@ test "in every case, nothing in the verdict is cut off on a standard screen" {
   set_time_limit(120s)
   for number in 1..=cases.case_count {
     case = Case.numbered(number)
-    var app = App.new(number)
+    var player = Player.new(number)
     for at in 0..case.calls.size {
-      app.work.open(at)
-      app.work.take_hint(at)
+      player.app.work.open(at)
+      player.app.work.take_hint(at)
     }
 
-    app.accuse()
-    frame = press(edit app, "")
+    player.app.accuse()
+    frame = player.screen()
     report = dialog_words(frame)
     expect frame.text()
       .contains("│ Halving opens the call with nearest to half the suspects at or under it: │")

@@ -5,7 +5,6 @@ import ./cases { Case }
 import ./helpers { Player, call_pane_words, escape, had_set_aside, tree_words }
 import ./routines { Routine }
 import ./verdict
-import ./view { press }
 import ./wording
 
 test "a mark can be changed or rubbed out, but not the checkout's" {
@@ -128,12 +127,12 @@ test "in every case, that sentence leaves room for the rest of the call on a sta
       kinds.add(kind)
 
       // Another of the checkout's calls, marked wrong, sets this one aside.
-      var app = App.new(number)
-      made = app.work.calls_made_by(root)
-      app.selected = made[if at < made[1] { 1 } else { 0 }]
-      _ = press(edit app, "\rw")
-      app.selected = at
-      shown = call_pane_words(press(edit app, "\rr"))
+      var player = Player.new(number)
+      made = player.app.work.calls_made_by(root)
+      player.app.selected = made[if at < made[1] { 1 } else { 0 }]
+      _ = player.press("\rw")
+      player.app.selected = at
+      shown = call_pane_words(player.press("\rr"))
       expect shown.contains("{had_set_aside} Purpose ") and shown.contains("w wrong h hint")
     }
   }

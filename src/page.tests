@@ -57,13 +57,13 @@ test "they scroll the verdict too, which starts at its top each time" {
 }
 
 // The keys that open a dialog, and the ones that it has to show. A new dialog needs a row here.
-table way_in(dialog: Dialog) -> (Str, Str) {
+table way_in(dialog: Dialog) -> (Text, Str) {
   :help       => ("?", "enter play q quit")
   :report     => ("ay", "c next case escape see the guilty call d debrief q quit")
   :accusation => ("a", "y accuse escape keep looking")
   :rule_book  => ("b", "↑↓ scroll escape close")
   :search     => ("/", "↑↓ choose enter go there escape")
-  :debrief    => ("\x1b[B\rd", "↑↓ choose enter go there escape")
+  :debrief    => ("{down}\rd", "↑↓ choose enter go there escape")
 }
 
 const widths = [40, 41, 47, 50, 60, 61, 75, 76, 80, 120]

@@ -2,20 +2,18 @@
 // move, the two have to agree on what she has paid, on what's left to suspect and on each row of
 // the debrief. At the end, they have to agree on what she proved, and on the debrief again.
 import random
-import ./app { App }
 import ./cases { Case, CaseNumber }
 import ./display { due, is_guilty, is_wrong, name, returned }
 import ./halving
 import ./helpers {
-  call_pane_words, chosen, details_words, dialog_words, down, had_set_aside, home, question_words,
-  set_aside, words,
+  Player, call_pane_words, chosen, details_words, dialog_words, down, escape, had_set_aside, home,
+  left, question_words, right, set_aside, up, words,
 }
 import ./marks { Mark }
 import ./replay { Step }
 import ./tree { Call, root }
-import ./view { press }
 
-table Key   | typed: Str {
+table Key   | typed: Text {
   open      | "\r"
   hint      | "h"
   right     | "r"
@@ -23,9 +21,9 @@ table Key   | typed: Str {
   search    | "/\r"
   rule_book | "bb"
   help      | "?\r"
-  debrief   | "d\x1b[A\x1b"
+  debrief   | "d{up}{escape}"
   call_off  | "an"
-  wander    | "\x1b[Dn\x1b[CN"
+  wander    | "{left}n{right}N"
 }
 
 // She goes to a call, and presses some keys there.
@@ -62,16 +60,16 @@ fn Game.path(self, at: Size) -> List<Size> {
 // Crosses calls off a list, a mark at a time. Returns the suspects, and the calls that had been
 // crossed off before their marks.
 fn Game.follow_marks(self) -> (List<Size>, List<Size>) {
-  var left = List.filled_by(@calls.size, at => Size(at)), too_late = List<Size>()
+  var remaining = List.filled_by(@calls.size, at => Size(at)), too_late = List<Size>()
   for at, mark in @marks {
-    if left.has(at) {
-      left.retain(suspect => @path(suspect).has(at) == (mark is :wrong))
+    if remaining.has(at) {
+      remaining.retain(suspect => @path(suspect).has(at) == (mark is :wrong))
     } else {
       too_late.push(at)
     }
   }
 
-  (left, too_late)
+  (remaining, too_late)
 }
 
 fn Game.closed_proof(self, accused: Size) -> List<Size> {
@@ -128,8 +126,8 @@ fn Game.debrief_row(self, at: Size, step: Step?, edit shown: Text) -> (Text, Tex
     row.add(" spare")
     details.add("Your earlier openings had set it aside.")
   } else if taken.before is some(before) {
-    left = taken.after?.size else if under == before.size - under { under } else { none }
-    shown = left.map(count => "{count}") else "?"
+    after = taken.after?.size else if under == before.size - under { under } else { none }
+    shown = after.map(count => "{count}") else "?"
     row.add(" {before.size} → {shown}")
     details.add("It had {under} of the {before.size} suspects at or under it. ")
     details.add(match taken.better {
@@ -151,9 +149,9 @@ fn Game.debrief_row(self, at: Size, step: Step?, edit shown: Text) -> (Text, Tex
   (row, details)
 }
 
-fn expect_ending_agrees(take app: App, game: Game, accused: Size) {
-  var ending = app
-  ending.selected = accused
+fn expect_ending_agrees(player: Player, game: Game, accused: Size) {
+  var ending = copy player
+  ending.app.selected = accused
   closed = game.closed_proof(accused)
   warning = match closed.size {
     0 => ""
@@ -161,24 +159,24 @@ fn expect_ending_agrees(take app: App, game: Game, accused: Size) {
     else => " {closed.size} calls of its proof are closed."
   }
 
-  expect question_words(press(edit ending, "a")).contains("were right.{warning} You get one")
+  expect question_words(ending.press("a")).contains("were right.{warning} You get one")
   count = halving.solve(game.calls).openings.size
-  expect dialog_words(press(edit ending, "y"))
+  expect dialog_words(ending.press("y"))
     .contains("and halving opened {count}.{game.remark(accused, count)} Halving opens")
 
   not_opened = if is_guilty(game.calls, accused) { closed } else { [] }
   expect_debrief_agrees(ending, Game { ..game, is_over: true }, not_opened)
 }
 
-fn expect_debrief_agrees(take app: App, game: Game, not_opened: [Size]) {
-  var looking = app
+fn expect_debrief_agrees(player: Player, game: Game, not_opened: [Size]) {
+  var looking = copy player
   openings = game.opened.keys()
   steps = replay.plain_steps(game.calls, openings, openings.filter(at => game.is_judged(at)))
   var last_count = "{game.calls.size}"
   rows = steps.map(step => game.debrief_row(step.opened.at, step, edit last_count))
     + not_opened.map(at => game.debrief_row(at, none, edit last_count))
 
-  frame = press(edit looking, "d")
+  frame = looking.press("d")
   spare = steps.count(step => step.opened.suspects == 0)
   mistakes =
     openings.count(at => game.is_misjudged(at)).with_noun("mistaken mark", "mistaken marks")
@@ -195,28 +193,29 @@ fn expect_debrief_agrees(take app: App, game: Game, not_opened: [Size]) {
 
   // One ↓ too many shows that there's no further row.
   for place in 0..=rows.size {
-    shown = press(edit looking, if place == 0 { home } else { down })
+    shown = looking.press(if place == 0 { home } else { down })
     expect (chosen(shown), details_words(shown)) == rows[min(place, rows.size - 1)]
   }
 }
 
 fn expect_game_agrees(number: CaseNumber, moves: [Move]) {
-  var app = App.new(number), game = Game { calls: Case.numbered(number).calls }
+  var player = Player.new(number), game = Game { calls: Case.numbered(number).calls }
   for move in moves {
     at = Size(Int(move.place) % game.calls.size)
     for key in move.keys {
-      app.selected = at
-      _ = press(edit app, key.typed)
+      player.app.selected = at
+      _ = player.press(key.typed)
       game.press(at, key)
     }
 
-    app.selected = at
-    frame = press(edit app, "")
+    player.app.selected = at
+    frame = player.screen()
     (suspects, too_late) = game.follow_marks()
     expect words(frame).contains(
       "Openings: {game.opened.size} Calls · {suspects.size.with_noun("suspect", "suspects")} "
     )
-    expect Set.of(app.work.openings) == game.opened and Set.of(app.work.hints) == game.hinted
+    expect Set.of(player.app.work.openings) == game.opened
+      and Set.of(player.app.work.hints) == game.hinted
 
     under = suspects.count(suspect => game.path(suspect).has(at))
     is_closed = at != root and not game.opened.has(at)
@@ -227,7 +226,7 @@ fn expect_game_agrees(number: CaseNumber, moves: [Move]) {
       expect call_pane_words(frame).contains("right, that leaves {suspects.size - under}.")
     }
 
-    expect_debrief_agrees(app, game, not_opened: [])
+    expect_debrief_agrees(player, game, not_opened: [])
   }
 
   calls = game.opened.size.with_noun("call", "calls")
@@ -237,11 +236,11 @@ fn expect_game_agrees(number: CaseNumber, moves: [Move]) {
     " with {game.hinted.size.with_noun("hint", "hints")}"
   }
 
-  for accused in [app.selected, halving.solve(game.calls).accused] {
-    expect_ending_agrees(app, game, accused)
+  for accused in [player.app.selected, halving.solve(game.calls).accused] {
+    expect_ending_agrees(player, game, accused)
   }
 
-  expect dialog_words(press(edit app, "ay")).contains("You opened {calls}{hints}, and")
+  expect dialog_words(player.press("ay")).contains("You opened {calls}{hints}, and")
 }
 
 test "any game agrees with the plain model" (number: CaseNumber, moves: Moves) {

@@ -1,7 +1,10 @@
 // Plays the question that q asks before it throws a case away.
 import random
 import ./cases { CaseNumber }
-import ./helpers { Player, dialog_words, down, escape, question_words, words }
+import ./helpers {
+  Player, click, dialog_words, down, end, escape, home, left, page_down, page_up, question_words,
+  right, up, wheel_down, words,
+}
 
 const question = "Quit case 16?"
 
@@ -68,10 +71,10 @@ test "in the middle of a case, no single key on any screen throws her work away"
 }
 
 // These are the keys that do something elsewhere, and then a paste, the wheel and a click.
-const other_keys = [
+const other_keys: List<Text> = [
   "ynNQrwhadbcv/? \r\t",
-  "\x1b[A\x1b[B\x1b[C\x1b[D\x1b[H\x1b[F\x1b[5~\x1b[6~",
-  "\x1b[200~q\x1b[201~\x1b[<65;3;3M\x1b[<0;3;4M\x1b[<0;3;4m",
+  "{up}{down}{right}{left}{home}{end}{page_up}{page_down}",
+  "\x1b[200~q\x1b[201~{wheel_down(3, 3)}{click(3, 4)}",
 ]
 
 test "wherever she's asked, no other key answers, and Escape brings back her case and her screen" {
