@@ -1,6 +1,6 @@
 // What the tests share: the keys, a player who presses them, and ways to read the screen.
 import extra/term_ui as ui
-import extra/tui { Event, Frame }
+import extra/tui { Event, Frame, Run, Style }
 import ./app { App }
 import ./cases { CaseNumber }
 import ./view
@@ -29,7 +29,11 @@ pub const standard_screen = (80, 24)
 pub const tall_screen = (80, 60)  // This has room for the largest tree.
 
 // Plays the game with no terminal. The session keeps the focus, and how far each list has scrolled.
-pub type Player { pub app: App, pub session: ui.Session }
+pub type Player {
+  pub app: App,
+  pub session: ui.Session,
+  pub readonly seen: List<Glimpse>? = none,  // every screen since `start_watching`
+}
 
 pub fn Player.new(number: CaseNumber, size: (Int, Int) = standard_screen) -> Player {
   Player { app: App.new(number), session: ui.Session.new(size) }
@@ -37,7 +41,9 @@ pub fn Player.new(number: CaseNumber, size: (Int, Int) = standard_screen) -> Pla
 
 pub fn Player.screen(edit self) -> Frame {
   edit app = @app
-  @session.render((edit provider) => with ui.View = edit provider { view.show(edit app) })
+  frame = @session.render((edit provider) => with ui.View = edit provider { view.show(edit app) })
+  if edit @seen is some(seen) { seen.push(Glimpse(frame, @session, @app.number)) }
+  frame
 }
 
 pub fn Player.press(edit self, keys: Str) -> Frame {
@@ -48,6 +54,12 @@ pub fn Player.press(edit self, keys: Str) -> Frame {
 pub fn Player.send(edit self, event: Event) -> Frame {
   @session.send_event(event)
   @screen()
+}
+
+// Selects a call and closes any dialog, with no keys.
+pub fn Player.go_to(edit self, at: Size) {
+  @app.go_to(at)
+  _ = @screen()
 }
 
 // Finds a use of a function by searching, and presses some keys there.
@@ -79,6 +91,30 @@ pub fn Player.debrief_rows(edit self) -> List<Text> {
 
 pub fn Player.debrief_details(edit self, row: Size) -> Text {
   details_words(@press("{home}{down.repeat(row)}"))
+}
+
+pub fn Player.start_watching(edit self) {
+  @seen = []
+  _ = @screen()
+}
+
+// All that she can notice at one moment, apart from the case's number.
+pub data Glimpse {
+  rows: List<List<Run>>,
+  cursor: (Int, Int)?,
+  events: List<Event>,
+  timer: Duration?,
+}
+
+fn Glimpse.new(frame: Frame, session: ui.Session, number: CaseNumber) -> Glimpse {
+  var masked = copy frame
+  masked.put(0, 0, "#".repeat("Case {number}".size), Style {})
+  Glimpse {
+    rows: masked.runs(),
+    cursor: masked.cursor,
+    events: session.active_events(),
+    timer: session.next_timeout(),
+  }
 }
 
 // Where things are on a screen that's 80 wide.

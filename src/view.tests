@@ -1,21 +1,14 @@
-// A Session runs the view with no terminal.
 import extra/tui { Frame }
 import ./cases { Case }
 import ./helpers {
-  call_pane_words, dialog_words, down, end, escape, left, page_down, question_words, right,
-  set_aside, squeezed, tall_screen, tree_words, up, words,
+  Player, call_pane_words, dialog_words, down, end, escape, left, page_down, question_words, right,
+  set_aside, squeezed, standard_screen, tall_screen, tree_words, up, words,
 }
 import ./verdict
 
-pub fn press(edit app: App, keys: Str, size: (Int, Int) = (80, 24)) -> Frame {
-  var session = ui.Session.new(size)
-  session.send_keys(keys)
-  session.render((edit provider) => with ui.View = edit provider { show(edit app) })
-}
-
 test "a case begins with the wrong total, the open checkout and the tree" {
-  var app = App.new(3)
-  frame = press(edit app, "")
+  var player = Player.new(3)
+  frame = player.screen()
   expect words(frame)
     .starts_with("Case 3 The total came to $79.15, but should be $79.65. Openings: 0")
   expect tree_words(frame).contains("checkout $79.15 ✗ goods_total (28) basket_total (23)")
@@ -24,82 +17,81 @@ test "a case begins with the wrong total, the open checkout and the tree" {
 }
 
 test "a call shows nothing until it's opened" {
-  var app = App.new(3)
-  closed = press(edit app, "{down}{down}")
+  var player = Player.new(3)
+  closed = player.press("{down}{down}")
   expect words(closed).contains("Closed.") and not words(closed).contains("70.33")
   expect not words(closed).contains("jam")
 
-  opened = press(edit app, "\r")
+  opened = player.press("\r")
   expect call_pane_words(opened)
     .contains("Purpose Adds up line_total for every line. Inputs 2 × jam")
   expect call_pane_words(opened).contains("Result $70.33 Calls it made line_total closed")
-  expect call_pane_words(press(edit app, up + " ")).contains("Calls it made basket_total $70.33")
+  expect call_pane_words(player.press(up + " ")).contains("Calls it made basket_total $70.33")
 }
 
 test "opening a call again, or the checkout, costs nothing" {
-  var app = App.new(3)
-  expect words(press(edit app, "\r{down}\r\r{down}\r{up}\r")).contains("Openings: 2")
+  var player = Player.new(3)
+  expect words(player.press("\r{down}\r\r{down}\r{up}\r")).contains("Openings: 2")
 }
 
 test "Right goes down to a call, and Left goes up to its caller" {
-  var app = App.new(3)
-  expect ui.highlighted_text(press(edit app, right.repeat(9))).contains("round_cents")
-  expect ui.highlighted_text(press(edit app, down + left)).contains("line_total")
-  expect ui.highlighted_text(press(edit app, left.repeat(9))).contains("checkout")
+  var player = Player.new(3)
+  expect ui.highlighted_text(player.press(right.repeat(9))).contains("round_cents")
+  expect ui.highlighted_text(player.press(down + left)).contains("line_total")
+  expect ui.highlighted_text(player.press(left.repeat(9))).contains("checkout")
 }
 
 test "an open call fits on a standard screen, with the values that the run gave it" {
   number = each(1..=30)
-  var app = App.new(number)
+  var player = Player.new(number)
   for at, call in Case.numbered(number).calls {
-    app.selected = at
+    player.app.selected = at
     routine = call.request.routine()
     inputs = squeezed(wording.inputs(call.request).join(" "))
     value = wording.value(call.result, routine.unit)
-    shown = call_pane_words(press(edit app, "\r"))
+    shown = call_pane_words(player.press("\r"))
     expect shown.contains("Purpose {routine.purpose} Inputs {inputs} Result {value} ")
-    expect shown.count(" closed") == app.work.calls_made_by(at).size
+    expect shown.count(" closed") == player.app.work.calls_made_by(at).size
   }
 }
 
 // The postage here would be $18.00, but is free. An express_fee on the free postage would be $4.00,
 // which is just the wrong result.
 test "delivery_fee's purpose says which postage the express fee goes by" {
-  var app = App.new(336)
-  shown = call_pane_words(press(edit app, "/delivery\r\rh"))
+  var player = Player.new(336)
+  shown = call_pane_words(player.press("/delivery\r\rh"))
   expect shown.contains("goods $81.37 zone overseas, express delivery Result $4.00 should be $9.00")
   expect shown.contains("express_fee on the full postage, even if that's free")
 }
 
 // Five of these mugs are paid for. A bulk_saving on the price of all seven would leave $34.40.
 test "line_total's purpose says that free units aren't in the amount for bulk_saving" {
-  var app = App.new(3)
-  shown = call_pane_words(press(edit app, "/line_total{down}\r\rh"))
+  var player = Player.new(3)
+  shown = call_pane_words(player.press("/line_total{down}\r\rh"))
   expect shown.contains("7 × mug $8.00 350 g each 3 for 2 Result $36.00 is right")
   expect shown.contains("Free units count in its quantity, but not in its amount.")
 }
 
 // In case 3, line_weight leaves out the free mugs. That's row 32, under parcel_weight in row 30.
-fn accuse_in_case_3(edit app: App, row: Size) -> Text {
-  app = App.new(3)
-  dialog_words(press(edit app, down.repeat(row) + "ay"))
+fn accuse_row(edit player: Player, row: Size) -> Text {
+  dialog_words(player.press(down.repeat(row) + "ay"))
 }
 
 test "accusing the guilty call wins" {
-  var app = App.new(3)
-  report = accuse_in_case_3(edit app, 32)
+  var player = Player.new(3)
+  report = accuse_row(edit player, 32)
   expect report.contains("You found it. line_weight returned 1750 g instead of 2450 g")
   expect report.contains("The faulty routine was line_weight. It weighed only the units")
 }
 
 test "a call of the faulty routine is innocent if its result was right" {
-  var app = App.new(3)
-  expect accuse_in_case_3(edit app, 33).contains("innocent. line_weight returned 1750 g, which is")
+  var player = Player.new(3)
+  expect accuse_row(edit player, 33).contains("innocent. line_weight returned 1750 g, which is")
 }
 
 test "a call that only passed an error on was misled" {
-  var app = App.new(3)
-  report = accuse_in_case_3(edit app, 30)
+  var player = Player.new(3)
+  report = accuse_row(edit player, 30)
   expect report.contains(
     "misled by one that it made. parcel_weight returned 4900 g instead of 5600 g"
   )
@@ -118,41 +110,41 @@ test "the question counts the closed calls of the proof, whether or not the call
     ("/line_w\rn\r", "were right. You get one"),
     ("/goods\r\r/delivery\r\r/sales\r\r{left}", "were right. You get one"),
   )
-  var app = App.new(3)
-  expect question_words(press(edit app, keys + "a")).contains(expected)
-  _ = press(edit app, "y")
-  expect app.work.outcome is not none
+  var player = Player.new(3)
+  expect question_words(player.press(keys + "a")).contains(expected)
+  _ = player.press("y")
+  expect player.app.work.outcome is not none
 }
 
 test "an accusation can be called off" {
-  var app = App.new(3)
-  _ = press(edit app, "a" + each(escape, "n"))
-  expect app.work.outcome is none and app.dialog is none
+  var player = Player.new(3)
+  _ = player.press("a" + each(escape, "n"))
+  expect player.app.work.outcome is none and player.app.dialog is none
 }
 
 test "after the verdict, every call is open and there's no second accusation" {
-  var app = App.new(3)
-  _ = accuse_in_case_3(edit app, 1)
-  review = press(edit app, escape)
+  var player = Player.new(3)
+  _ = accuse_row(edit player, 1)
+  review = player.press(escape)
   expect ui.highlighted_text(review).contains("line_weight ◀")
   expect call_pane_words(review).contains("1750 g should be 2450 g Calls it made none ◀ This call")
-  expect call_pane_words(press(edit app, "{up}\ray")).contains("Result 800 g is right")
-  expect app.work.outcome?.accused == 1 and app.work.openings.is_empty()
-  expect words(press(edit app, "v")).contains("That call is innocent.")
+  expect call_pane_words(player.press("{up}\ray")).contains("Result 800 g is right")
+  expect player.app.work.outcome?.accused == 1 and player.app.work.openings.is_empty()
+  expect words(player.press("v")).contains("That call is innocent.")
 }
 
 test "the next case starts fresh, and the first follows the last" {
-  var app = App.new(cases.case_count)
-  _ = press(edit app, "{down}\rayc")
-  expect app == App.new(1)
+  var player = Player.new(cases.case_count)
+  _ = player.press("{down}\rayc")
+  expect player.app == App.new(1)
 }
 
 test "the next case is the next number, from the verdict or from the tree" {
-  var app = App.new(3)
-  _ = press(edit app, "ay")
-  _ = press(edit app, each("", escape))
-  _ = press(edit app, "c")
-  expect app == App.new(4)
+  var player = Player.new(3)
+  _ = player.press("ay")
+  _ = player.press(each("", escape))
+  _ = player.press("c")
+  expect player.app == App.new(4)
 }
 
 test "of several guilty calls, any one wins, and it's the one that she's then shown" {
@@ -161,35 +153,35 @@ test "of several guilty calls, any one wins, and it's the one that she's then sh
       .first_where(other => verdict.guilty_calls(Case.numbered(other).calls).size > 1)
     else panic("a fault often strikes twice")
   for guilty in verdict.guilty_calls(Case.numbered(number).calls) {
-    var app = App.new(number)
-    expect words(press(edit app, down.repeat(guilty) + "ay")).contains("You found it.")
-    _ = press(edit app, escape)
-    expect app.selected == guilty and app.dialog is none
+    var player = Player.new(number)
+    expect words(player.press(down.repeat(guilty) + "ay")).contains("You found it.")
+    _ = player.press(escape)
+    expect player.app.selected == guilty and player.app.dialog is none
   }
 }
 
 // The first guilty call here is use 3, in express_fee, and its error never reached the total.
 test "after a wrong accusation she's shown halving's call, and each guilty call has its ◀" {
-  var app = App.new(1415)
-  _ = press(edit app, "ay")
-  review = press(edit app, escape)
+  var player = Player.new(1415)
+  _ = player.press("ay")
+  review = player.press(escape)
   expect call_pane_words(review).contains("percent_of · use 4 of 4")
   expect call_pane_words(review).contains("$3.84 should be $3.86")
   expect ui.highlighted_text(review).contains("percent_of ◀")
 
-  earlier = press(edit app, "N")
+  earlier = player.press("N")
   expect call_pane_words(earlier).contains("percent_of · use 3 of 4")
   expect ui.highlighted_text(earlier).contains("percent_of ◀")
 }
 
 test "she's shown halving's call again when she brings the verdict back" {
-  var app = App.new(16)
-  _ = press(edit app, "ay")
-  review = call_pane_words(press(edit app, escape))
+  var player = Player.new(16)
+  _ = player.press("ay")
+  review = call_pane_words(player.press(escape))
   expect review.contains("percent_of · use 3 of 6") and review.contains("$2.60 should be $2.63")
-  expect ui.highlighted_text(press(edit app, up.repeat(app.selected))).contains("checkout")
-  _ = press(edit app, "v")
-  expect call_pane_words(press(edit app, escape)) == review
+  expect ui.highlighted_text(player.press(up.repeat(player.app.selected))).contains("checkout")
+  _ = player.press("v")
+  expect call_pane_words(player.press(escape)) == review
 }
 
 test "q quits from the tree, the help and the verdict, and only those offer it" {
@@ -203,11 +195,10 @@ test "q quits from the tree, the help and the verdict, and only those offer it" 
     ("d", false),
     ("ayd", false),
   )
-  var app = App.new(3), session = ui.Session.new((80, 24))
-  expect words(press(edit app, keys)).contains("q quit") == quits
-  session.send_keys("q")
-  _ = session.render((edit provider) => with ui.View = edit provider { show(edit app) })
-  expect session.has_quit() == quits
+  var player = Player.new(3)
+  expect words(player.press(keys)).contains("q quit") == quits
+  _ = player.press("q")
+  expect player.session.has_quit() == quits
 }
 
 test "the report sets her openings beside halving's" {
@@ -216,9 +207,9 @@ test "the report sets her openings beside halving's" {
     (5, "You opened 5 calls, and halving opened 5. A tie."),
     (6, "You opened 6 calls, and halving opened 5. Halving wins this one."),
   )
-  var app = App.new(3)
+  var player = Player.new(3)
   report =
-    dialog_words(press(edit app, "{down}\r".repeat(count - 1) + down.repeat(33 - count) + "\ray"))
+    dialog_words(player.press("{down}\r".repeat(count - 1) + down.repeat(33 - count) + "\ray"))
   expect report.contains(expected)
   expect report.contains("basket_total $70.33 right 45 → 22")
   expect report.contains("line_weight 1750 g wrong 4 → 1")
@@ -226,8 +217,8 @@ test "the report sets her openings beside halving's" {
 
 test "a right accusation of a closed call isn't proved, whichever count is lower" {
   count = each(0, 4, 5, 6)
-  var app = App.new(3)
-  report = dialog_words(press(edit app, "{down}\r".repeat(count) + down.repeat(32 - count) + "ay"))
+  var player = Player.new(3)
+  report = dialog_words(player.press("{down}\r".repeat(count) + down.repeat(32 - count) + "ay"))
   expect report.contains("You found it.")
   expect report.contains("You opened {count} calls, and halving opened 5. You hadn't proved it.")
 }
@@ -236,35 +227,35 @@ test "a right accusation of a closed call isn't proved, whichever count is lower
 test "each call that it made has to be open too, and marks and hints make no difference" {
   (last, expected) = each(("", "You hadn't proved it."), ("\r", "You beat it!"))
   notes = each("", "r", "w", "h")
-  var app = App.new(2)
-  _ = press(edit app, "/basket\r\r{notes}{right}\r{notes}n\r{notes}n{last}{notes}{left}")
-  expect dialog_words(press(edit app, "ay")).contains("and halving opened 5. {expected}")
+  var player = Player.new(2)
+  _ = player.press("/basket\r\r{notes}{right}\r{notes}n\r{notes}n{last}{notes}{left}")
+  expect dialog_words(player.press("ay")).contains("and halving opened 5. {expected}")
 }
 
 test "a wrong guess doesn't beat halving" {
-  var app = App.new(3)
-  expect accuse_in_case_3(edit app, 0).contains("0 calls, and halving opened 5. Halving opens")
+  var player = Player.new(3)
+  expect accuse_row(edit player, 0).contains("0 calls, and halving opened 5. Halving opens")
 }
 
 test "n and N go round the uses of the selected function, and open none" {
-  var app = App.new(3)
-  expect words(press(edit app, down.repeat(3) + "n")).contains("line_total · use 2 of 4")
-  expect app.selected == 8
-  _ = press(edit app, "nnn")
-  expect app.selected == 3
-  _ = press(edit app, "N")
-  expect app.selected == 20 and app.work.openings.is_empty()
+  var player = Player.new(3)
+  expect words(player.press(down.repeat(3) + "n")).contains("line_total · use 2 of 4")
+  expect player.app.selected == 8
+  _ = player.press("nnn")
+  expect player.app.selected == 3
+  _ = player.press("N")
+  expect player.app.selected == 20 and player.app.work.openings.is_empty()
 }
 
 test "a search lists the selected function's uses, with values only for the open ones" {
-  var app = App.new(3)
-  found = dialog_words(press(edit app, down.repeat(5) + "\r/"))
+  var player = Player.new(3)
+  found = dialog_words(player.press(down.repeat(5) + "\r/"))
   expect found.contains("percent_of in sale_price $0.94 amount $3.75, percent 25")
   expect found.contains("percent_of in sales_tax closed") and found.count("percent_of in") == 8
   expect found.count(" closed") == 7
 
-  _ = press(edit app, "{down}\r")
-  expect app.selected == 11 and app.dialog is none and app.work.openings == [5]
+  _ = player.press("{down}\r")
+  expect player.app.selected == 11 and player.app.dialog is none and player.app.work.openings == [5]
 }
 
 // Returns the 11 rows of a search's list on a standard screen, without the scrollbar.
@@ -280,8 +271,8 @@ fn search_list(frame: Frame) -> Text {
 }
 
 test "a search shows an open use's order line with its deal, and a closed use on one row" {
-  var app = App.new(3)
-  found = press(edit app, "/line_total\r\rn\r/")
+  var player = Player.new(3)
+  found = player.press("/line_total\r\rn\r/")
   expect search_list(found) == """
     line_total    in basket_total  $5.62
       2 × jam     $3.75 400 g each 25% off
@@ -294,8 +285,8 @@ test "a search shows an open use's order line with its deal, and a closed use on
 }
 
 test "a search shows all of the checkout's inputs at once" {
-  var app = App.new(3)
-  expect search_list(press(edit app, "/checkout")) == """
+  var player = Player.new(3)
+  expect search_list(player.press("/checkout")) == """
     checkout                       $79.15
       2 × jam     $3.75 400 g each 25% off
       7 × mug     $8.00 350 g each 3 for 2
@@ -308,125 +299,125 @@ test "a search shows all of the checkout's inputs at once" {
 }
 
 test "on a small screen, she can still choose any use and go to it" {
-  size = each((79, 23), (40, 10), (20, 6), (10, 3))
-  var app = App.new(3)
-  _ = press(edit app, "ay{escape}")
-  for place, at in app.work.calls_named("_") {
-    _ = press(edit app, "/_{down.repeat(place)}\r", size)
-    expect app.selected == at and app.dialog is none
+  var player = Player.new(3, each((79, 23), (40, 10), (20, 6), (10, 3)))
+  _ = player.press("ay{escape}")
+  for place, at in player.app.work.calls_named("_") {
+    _ = player.press("/_{down.repeat(place)}\r")
+    expect player.app.selected == at and player.app.dialog is none
   }
 }
 
 test "a search takes part of any name, and its letters aren't shortcuts" {
-  var app = App.new(3)
-  _ = press(edit app, "/Tax ra\r")
-  expect app.selected == 42 and app.dialog is none
-  _ = press(edit app, "/kilo{down}\r")
-  expect app.selected == 37
-  _ = press(edit app, "/ WEIGHT \r")
-  expect app.selected == 30
+  var player = Player.new(3)
+  _ = player.press("/Tax ra\r")
+  expect player.app.selected == 42 and player.app.dialog is none
+  _ = player.press("/kilo{down}\r")
+  expect player.app.selected == 37
+  _ = player.press("/ WEIGHT \r")
+  expect player.app.selected == 30
 }
 
 test "a search that finds nothing says so, and goes nowhere" {
-  var app = App.new(3)
-  expect words(press(edit app, "/qé\r")).contains("No call in this case has that name.")
-  _ = press(edit app, escape)
-  expect app.selected == 0 and app.dialog is none
+  var player = Player.new(3)
+  expect words(player.press("/qé\r")).contains("No call in this case has that name.")
+  _ = player.press(escape)
+  expect player.app.selected == 0 and player.app.dialog is none
 }
 
 test "marks narrow the suspects, and can be taken back" {
-  var app = App.new(3)
-  expect words(press(edit app, down)).contains("Calls · 45 suspects")
-  expect call_pane_words(press(edit app, ""))
+  var player = Player.new(3)
+  expect words(player.press(down)).contains("Calls · 45 suspects")
+  expect call_pane_words(player.screen())
     .contains("leaves 28 suspects. If it's right, that leaves 17.")
-  cleared = words(press(edit app, "\rr{down}"))
+  cleared = words(player.press("\rr{down}"))
   expect cleared.contains("17 suspects") and cleared.contains("goods_total $66.81 ✓")
-  expect call_pane_words(press(edit app, "")).contains(set_aside)
-  expect words(press(edit app, "/parcel\r\rw")).contains("Calls · 5 suspects")
-  expect words(press(edit app, "w")).contains("Calls · 17 suspects")
+  expect call_pane_words(player.screen()).contains(set_aside)
+  expect words(player.press("/parcel\r\rw")).contains("Calls · 5 suspects")
+  expect words(player.press("w")).contains("Calls · 17 suspects")
 }
 
 // In case 1, the first two calls of line_weight are guilty, and the third is innocent.
 test "a true mark sets other calls aside, whether they're guilty or not" {
-  var app = App.new(1)
-  marked = press(edit app, "/line_weight\r\rw")
+  var player = Player.new(1)
+  marked = player.press("/line_weight\r\rw")
   expect call_pane_words(marked).contains("Result 300 g") and words(marked).contains("· 1 suspect ")
 
   (keys, judgment) =
     each(("n", "You found it."), ("nn", "That call is innocent."), (left, "misled"))
-  expect call_pane_words(press(edit app, keys)).contains("open it. {set_aside}")
-  expect words(press(edit app, "ay")).contains(judgment)
+  expect call_pane_words(player.press(keys)).contains("open it. {set_aside}")
+  expect words(player.press("ay")).contains(judgment)
 }
 
 test "a guilty call under one that's rightly marked right is set aside, and still wins" {
-  var app = App.new(1415)
-  marked = press(edit app, "/delivery_fee\r\rr")
+  var player = Player.new(1415)
+  marked = player.press("/delivery_fee\r\rr")
   expect call_pane_words(marked).contains("Result $10.60") and words(marked).contains("23 suspects")
-  expect call_pane_words(press(edit app, "/express_fee\r{right}")).contains("open it. {set_aside}")
-  expect words(press(edit app, "ay")).contains("You found it.")
-  expect call_pane_words(press(edit app, escape)).contains("percent_of · use 3 of 4")
+  expect call_pane_words(player.press("/express_fee\r{right}")).contains("open it. {set_aside}")
+  expect words(player.press("ay")).contains("You found it.")
+  expect call_pane_words(player.press(escape)).contains("percent_of · use 3 of 4")
 }
 
 test "a closed call can't be marked" {
-  var app = App.new(3)
-  expect words(press(edit app, down + each("r", "w"))).contains("45 suspects")
+  var player = Player.new(3)
+  expect words(player.press(down + each("r", "w"))).contains("45 suspects")
 }
 
 test "a mistaken mark doesn't change the verdict" {
-  var app = App.new(3)
-  expect words(press(edit app, down.repeat(32) + "\rray")).contains("You found it.")
+  var player = Player.new(3)
+  expect words(player.press(down.repeat(32) + "\rray")).contains("You found it.")
 }
 
 test "the call that's judged is the one that she was asked about, whatever she has marked" {
-  var app = App.new(3)
+  var player = Player.new(3)
   mark = each("r", "w")
-  _ = press(edit app, "/parcel\r\r{mark}{down}{down}\rw{left}")
-  expect words(press(edit app, "a")).contains("Accuse this call of parcel_weight?")
-  expect dialog_words(press(edit app, "y"))
+  _ = player.press("/parcel\r\r{mark}{down}{down}\rw{left}")
+  expect words(player.press("a")).contains("Accuse this call of parcel_weight?")
+  expect dialog_words(player.press("y"))
     .contains("misled by one that it made. parcel_weight returned 4900 g")
 }
 
 test "the rule book has every purpose, and costs no openings" {
-  var app = App.new(3)
-  book = dialog_words(press(edit app, "b", tall_screen))
+  var player = Player.new(3, tall_screen)
+  book = dialog_words(player.press("b"))
   for routine in Routine.all { expect book.contains("{routine.name} {routine.purpose}") }
-  expect words(press(edit app, down.repeat(30))).contains("round_cents Rounds to")
-  _ = press(edit app, escape)
-  expect app == App.new(3)
+  player.session.resize(standard_screen)
+  expect words(player.press(down.repeat(30))).contains("round_cents Rounds to")
+  _ = player.press(escape)
+  expect player.app == App.new(3)
 }
 
 test "the help fits on a standard screen" {
-  var app = App.new(3)
-  page = dialog_words(press(edit app, "?"))
+  var player = Player.new(3)
+  page = dialog_words(player.press("?"))
   expect page.contains("One routine in") and page.contains("halve them each time. ↑↓ ←→ move")
   expect page.contains("Its proof is that call and each call it made. To beat or tie")
   expect page.contains("open all its proof before you accuse. Open a call")
   expect page.contains(
     "accuse the call d see the debrief of your openings, during a case or after it enter play q quit"
   )
-  _ = press(edit app, "\r")
-  expect app == App.new(3)
+  _ = player.press("\r")
+  expect player.app == App.new(3)
 }
 
 test "a hint shows an open call's right result, and the report owns up to it" {
-  var app = App.new(3)
-  expect words(press(edit app, "h/parcel\rh")).contains("Closed.") and app.work.hints.is_empty()
-  expect call_pane_words(press(edit app, "\r")).contains("Result 4900 g Calls it made")
-  expect call_pane_words(press(edit app, "hh")).contains("Result 4900 g should be 5600 g")
-  expect words(press(edit app, "ay")).contains("You opened 1 call with 1 hint, and halving")
+  var player = Player.new(3)
+  expect words(player.press("h/parcel\rh")).contains("Closed.") and player.app.work.hints.is_empty()
+  expect call_pane_words(player.press("\r")).contains("Result 4900 g Calls it made")
+  expect call_pane_words(player.press("hh")).contains("Result 4900 g should be 5600 g")
+  expect words(player.press("ay")).contains("You opened 1 call with 1 hint, and halving")
 }
 
 test "before she opens anything, the only value on any page is the checkout's" {
-  var app = App.new(each(1..=10))
-  for at in 1..app.work.call_count() {
-    app.go_to(at)
+  var player = Player.new(each(1..=10), tall_screen)
+  for at in 1..player.app.work.call_count() {
+    player.app.go_to(at)
 
     // These are the two totals in the header, and the checkout's row in the tree.
-    page = words(press(edit app, "rwh", tall_screen))
+    page = words(player.press("rwh"))
     expect page.count("$") == 3
       and not [" g ", " kg ", "%", " units "].any(unit => page.contains(unit))
-    search = words(press(edit app, "/", tall_screen))
-    expect search.count("$") == 3 and search.count(" closed") == app.uses().0.size
+    search = words(player.press("/"))
+    expect search.count("$") == 3 and search.count(" closed") == player.app.uses().0.size
   }
 }
 
@@ -468,38 +459,38 @@ test "under any keys and on any screen, the count is the number of calls she has
   choices: List<u8>,
 ) {
   set_time_limit(120s)
-  var app = App.new(number), session = ui.Session.new((columns, rows))
+  var player = Player.new(number, (columns, rows))
   for choice in choices {
-    before = copy app
-    session.send_keys(keys_to_try[Int(choice) % keys_to_try.size])
-    _ = session.render((edit provider) => with ui.View = edit provider { show(edit app) })
-    expect app.selected < app.work.call_count()
+    before = copy player.app
+    _ = player.press(keys_to_try[Int(choice) % keys_to_try.size])
+    expect player.app.selected < player.app.work.call_count()
 
-    if app.work.outcome is none {
-      seen = List.filled_by(app.work.call_count(), at => app.work.look(at) is not none)
-      expect app.work.openings.size == seen.count(is_seen => is_seen) - 1
+    if player.app.work.outcome is none {
+      seen =
+        List.filled_by(player.app.work.call_count(), at => player.app.work.look(at) is not none)
+      expect player.app.work.openings.size == seen.count(is_seen => is_seen) - 1
     } else if before.work.outcome is not none {
-      expect app.work == before.work
+      expect player.app.work == before.work
     }
   }
 }
 
 test "a student who halves by the screen's counts ties with halving" {
   set_time_limit(120s)
-  var app = App.new(each(1..=60))
-  while app.suspects().total > 1 {
-    suspects = app.suspects()
+  var player = Player.new(each(1..=60))
+  while player.app.suspects().total > 1 {
+    suspects = player.app.suspects()
     candidates = List
-      .filled_by(app.work.call_count(), at => Size(at))
+      .filled_by(player.app.work.call_count(), at => Size(at))
       .filter(at => 0 < suspects.at_or_under[at] < suspects.total)
     best = candidates.min_by(at => (suspects.total - 2 * suspects.at_or_under[at]).abs())
-    app.go_to(best else panic("there are two suspects"))
-    is_right = call_pane_words(press(edit app, "\rh")).contains(" is right ")
-    _ = press(edit app, if is_right { "r" } else { "w" })
+    player.app.go_to(best else panic("there are two suspects"))
+    is_right = call_pane_words(player.press("\rh")).contains(" is right ")
+    _ = player.press(if is_right { "r" } else { "w" })
   }
 
-  app.go_to(app.marks.findings(app.work.parents()).wrong)
-  report = dialog_words(press(edit app, "ay"))
+  player.app.go_to(player.app.marks.findings(player.app.work.parents()).wrong)
+  report = dialog_words(player.press("ay"))
   expect report.contains("You found it.") and report.contains("A tie.")
   expect report.contains("c next case")
 }
