@@ -1,5 +1,5 @@
 import crc
-import ./model
+import ./models/plain_checkout
 import ./routines { Request, Routine }
 import ./shop { Line }
 import ./wording
@@ -19,7 +19,7 @@ test "a wrong call that never reaches the total doesn't make a case" {
   // Postage is free for goods of $75.00, so it doesn't matter that it's miscounted.
   order = order_of(80)
   expect checkout.record(:checkout(order), :first_kilo_twice)
-    .any(call => { call.result != model.right_result(call.request) })
+    .any(call => { call.result != plain_checkout.right_result(call.request) })
   expect Case.of(order, :first_kilo_twice) is none
 }
 
@@ -28,10 +28,10 @@ test "every case has a wrong total, and holds what the routines really return" {
   for number in 1..=case_count {
     case = Case.numbered(number)
     expect case.calls[0].request is :checkout(_)
-    expect case.calls[0].result != model.right_result(case.calls[0].request)
+    expect case.calls[0].result != plain_checkout.right_result(case.calls[0].request)
 
     for at, call in case.calls {
-      expect call.right_result == model.right_result(call.request) and call.result >= 0
+      expect call.right_result == plain_checkout.right_result(call.request) and call.result >= 0
 
       // Run by itself, the call makes the same calls and returns the same result.
       rerun = checkout.record(call.request, case.fault)

@@ -1,5 +1,5 @@
 import random
-import ./model
+import ./models/plain_checkout
 import ./shop
 
 const jam = Line { item: "jam", quantity: 5, price: 375, grams: 400, deal: :percent_off(10) }
@@ -34,7 +34,7 @@ test "every call returns what its purpose says" {
   var rng = random.new(1)
   for _ in 0..2_000 {
     for call in record(:checkout(shop.random_order(edit rng))) {
-      expect call.result == model.right_result(call.request)
+      expect call.result == plain_checkout.right_result(call.request)
     }
   }
 }
@@ -54,6 +54,6 @@ test "the rules hold on both sides of each threshold" {
   ]
 
   for request in requests {
-    expect record(request)[0].result == model.right_result(request)
+    expect record(request)[0].result == plain_checkout.right_result(request)
   }
 }

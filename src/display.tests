@@ -11,7 +11,7 @@ import ./helpers {
   Player, backspace, call_pane_words, click, dialog_words, down, escape, page_down, page_up,
   squeezed, standard_screen, tall_screen, up, wheel_down, wheel_up, words,
 }
-import ./model
+import ./models/plain_calls { depth, due, is_guilty, is_wrong, made_by, name, returned }
 import ./routines { Routine }
 import ./tree { Call }
 import ./wording
@@ -22,34 +22,6 @@ fn first_case_with(fault: Fault) -> CaseNumber {
   }
 
   panic("every fault is in some case")
-}
-
-pub fn name(call: Call) -> Str { call.request.routine().name }
-
-fn amount(call: Call, number: Int) -> Text {
-  match call.request.routine() {
-    :units_to_pay => if number == 1 { "1 unit" } else { "{number} units" }
-    :member_rate | :tax_rate => "{number}%"
-    :parcel_weight | :line_weight => "{number} g"
-    :billed_kilos => "{number} kg"
-    else => model.dollars(number)
-  }
-}
-
-pub fn returned(call: Call) -> Text { amount(call, call.result) }
-
-pub fn due(call: Call) -> Text { amount(call, model.right_result(call.request)) }
-
-pub fn is_wrong(call: Call) -> Bool { call.result != model.right_result(call.request) }
-
-fn made_by(calls: [Call], at: Size) -> List<Call> { calls.filter(call => call.parent == at) }
-
-pub fn is_guilty(calls: [Call], at: Size) -> Bool {
-  is_wrong(calls[at]) and not made_by(calls, at).any(call => is_wrong(call))
-}
-
-fn depth(calls: [Call], at: Size) -> Int {
-  if calls[at].parent is some(parent) { 1 + depth(calls, parent) } else { 0 }
 }
 
 // Returns a call's row in the tree, with blanks for its branches.

@@ -1,7 +1,7 @@
 // A plain version of each faulty routine, written from the story that the verdict tells. As in
-// model.tests, a figure is used both to word a story and to work out a result.
+// the plain checkout, a figure is used both to word a story and to work out a result.
 import ./cases { Case }
-import ./model { dollars, right_result, share }
+import ./models/plain_checkout { dollars, right_result, share }
 import ./routines { Request }
 import ./shop { Line }
 
@@ -17,9 +17,8 @@ fn story(fault: Fault) -> Text {
     :bulk_ignores_free_units => "left free units out of the count for bulk_saving."
     :rounds_price => "rounded the new price, and not the saving."
     :one_free_unit => "never gave more than one free unit."
-    :bulk_needs_six =>
-      "tested for more than {model.bulk_units} units, and not {model.bulk_units} or more."
-    :no_cap => "forgot its limit of {dollars(model.member_limit)}."
+    :bulk_needs_six => "tested for more than {plain_checkout.bulk_units} units, and not {plain_checkout.bulk_units} or more."
+    :no_cap => "forgot its limit of {dollars(plain_checkout.member_limit)}."
     :late_tiers => "needed one point too many for each rate."
     :minimum_after_coupon => "tested the minimum spend after taking the coupon off."
     :taxes_whole_dollars => "rounded the amount up to whole dollars first."
@@ -29,8 +28,7 @@ fn story(fault: Fault) -> Text {
     :weightless_free_units => "weighed only the units that were paid for."
     :first_kilo_twice => "charged kilo_rate for the first kilo too."
     :nearest_kilo => "rounded to the nearest kilo, and not up."
-    :swapped_digits =>
-      "had {dollars(mistyped_rate)} for overseas, a typo for {dollars(model.kilo_rates[2])}."
+    :swapped_digits => "had {dollars(mistyped_rate)} for overseas, a typo for {dollars(plain_checkout.kilo_rates[2])}."
     :floor_as_ceiling => "used min where it needed max."
     :divides_first => "divided by 100 before multiplying, and lost the cents."
     :halves_go_down => "rounded half a cent down."
@@ -56,7 +54,7 @@ fn faulty_result(fault: Fault, request: Request) -> Int {
     (:bulk_ignores_free_units, :line_total(line)) => right_result(:line_total(paid_part(line)))
     (:rounds_price, :sale_price(price, percent)) => share(price, 100 - percent)
     (:one_free_unit, :units_to_pay(quantity)) => max(healthy, quantity - 1)
-    (:bulk_needs_six, :bulk_saving(_, quantity)) if quantity == model.bulk_units => 0
+    (:bulk_needs_six, :bulk_saving(_, quantity)) if quantity == plain_checkout.bulk_units => 0
     (:no_cap, :member_saving(amount, points)) => share(amount, right_result(:member_rate(points)))
     (:late_tiers, :member_rate(points)) => right_result(:member_rate(points - 1))
     (:minimum_after_coupon, :coupon_saving(amount, coupon)) =>
@@ -64,7 +62,7 @@ fn faulty_result(fault: Fault, request: Request) -> Int {
     (:taxes_whole_dollars, :sales_tax(amount, zone)) =>
       right_result(:sales_tax((amount + 99) / 100 * 100, zone))
     (:old_national_tax, :tax_rate(:national)) => old_national_rate
-    (:free_express, :delivery_fee(_, goods, _, _)) if goods >= model.free_postage_from => 0
+    (:free_express, :delivery_fee(_, goods, _, _)) if goods >= plain_checkout.free_postage_from => 0
     (:box_for_each_line, :parcel_weight(lines)) =>
       lines.sum(line => right_result(:parcel_weight([line])))
     (:weightless_free_units, :line_weight(line)) => right_result(:line_weight(paid_part(line)))
@@ -72,7 +70,7 @@ fn faulty_result(fault: Fault, request: Request) -> Int {
     (:nearest_kilo, :billed_kilos(grams)) if 0 < grams % 1000 < 500 => healthy - 1
     (:swapped_digits, :kilo_rate(:overseas)) => mistyped_rate
     (:floor_as_ceiling, :express_fee(postage)) =>
-      min(model.express_minimum, share(postage, model.express_percent))
+      min(plain_checkout.express_minimum, share(postage, plain_checkout.express_percent))
     (:divides_first, :percent_of(amount, percent)) => share(amount - amount % 100, percent)
     (:halves_go_down, :round_cents(hundredths)) if hundredths % 100 == 50 => healthy - 1
     else => healthy

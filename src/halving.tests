@@ -1,28 +1,27 @@
 import ./cases { Case }
+import ./helpers { made_up_call, made_up_tree }
+import ./models/plain_calls { is_within }
 import ./tree { Call }
-
-fn call(parent: Size?, is_wrong: Bool) -> Call {
-  Call { request: :units_to_pay(1), result: if is_wrong { 2 } else { 1 }, right_result: 1, parent }
-}
 
 test "a chain of 16 calls takes 4 openings, wherever the fault is" {
   guilty = each(0..16)
-  solution = solve(List.filled_by(16, at => call(Size.of(at - 1), at <= guilty)))
+  solution = solve(List.filled_by(16, at => made_up_call(Size.of(at - 1), at <= guilty)))
   expect solution.accused == guilty
   expect solution.openings.map(opening => opening.suspects_left) == [8, 4, 2, 1]
 }
 
 test "a guilty checkout is accused only after each call it made is cleared" {
-  solution = solve([call(none, true), call(0, false), call(0, false), call(0, false)])
+  solution = solve([
+    made_up_call(none, true),
+    made_up_call(0, false),
+    made_up_call(0, false),
+    made_up_call(0, false),
+  ])
   expect solution.accused == 0 and solution.openings.map(opening => opening.at) == [1, 2, 3]
 }
 
 test "a lone call needs no openings" {
-  expect solve([call(none, true)]) == Solution { openings: [], accused: 0 }
-}
-
-fn is_within(calls: [Call], at: Size, top: Size) -> Bool {
-  at == top or (calls[at].parent is some(parent) and is_within(calls, parent, top))
+  expect solve([made_up_call(none, true)]) == Solution { openings: [], accused: 0 }
 }
 
 // Plays the strategy slowly, by crossing calls off a list of suspects.
@@ -53,7 +52,6 @@ test "in every case, it opens the calls that a plain version does" {
 }
 
 test "it agrees with the plain version on any tree" (rest: List<(u8, Bool)>) {
-  var calls: List<Call> = [call(none, true)]
-  for (parent, is_wrong) in rest { calls.push(call(Int(parent) % calls.size, is_wrong)) }
+  calls = made_up_tree(rest)
   expect solve(calls) == plain_solution(calls)
 }

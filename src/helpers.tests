@@ -1,8 +1,10 @@
-// What the tests share: the keys, a player who presses them, and ways to read the screen.
+// What the tests share: the keys, a player who presses them, ways to read the screen, and made-up
+// trees. The plain versions that they compare the game with are in models/.
 import extra/term_ui as ui
 import extra/tui { Event, Frame, Run, Style }
 import ./app { App }
 import ./cases { CaseNumber }
+import ./tree { Call, Tree }
 import ./view
 
 // What a terminal sends for each key. Escape has to be the last key of a `press`, since it's read
@@ -183,3 +185,14 @@ pub const set_aside =
   "Your marks set it aside. If they're true, a guilty call is among the suspects that are left."
 
 pub const had_set_aside = "Your earlier marks had set it aside."
+
+pub fn made_up_call(parent: Size?, is_wrong: Bool) -> Call {
+  Call { request: :units_to_pay(1), result: if is_wrong { 2 } else { 1 }, right_result: 1, parent }
+}
+
+// Returns a wrong root, and a call for each pair, which picks its parent and says if it's wrong.
+pub fn made_up_tree(rest: [(u8, Bool)]) -> Tree {
+  var calls: List<Call> = [made_up_call(none, true)]
+  for (parent, is_wrong) in rest { calls.push(made_up_call(Int(parent) % calls.size, is_wrong)) }
+  calls
+}

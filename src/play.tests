@@ -3,13 +3,14 @@
 // the debrief. At the end, they have to agree on what she proved, and on the debrief again.
 import random
 import ./cases { Case, CaseNumber }
-import ./display { due, is_guilty, is_wrong, name, returned }
 import ./halving
 import ./helpers {
   Player, call_pane_words, chosen, details_words, dialog_words, down, escape, had_set_aside, home,
   left, question_words, right, set_aside, up, words,
 }
 import ./marks { Mark }
+import ./models/plain_calls { due, is_guilty, is_wrong, name, returned }
+import ./models/plain_replay { plain_steps }
 import ./replay { Step }
 import ./tree { Call, root }
 
@@ -171,7 +172,7 @@ fn expect_ending_agrees(player: Player, game: Game, accused: Size) {
 fn expect_debrief_agrees(player: Player, game: Game, not_opened: [Size]) {
   var looking = copy player
   openings = game.opened.keys()
-  steps = replay.plain_steps(game.calls, openings, openings.filter(at => game.is_judged(at)))
+  steps = plain_steps(game.calls, openings, openings.filter(at => game.is_judged(at)))
   var last_count = "{game.calls.size}"
   rows = steps.map(step => game.debrief_row(step.opened.at, step, edit last_count))
     + not_opened.map(at => game.debrief_row(at, none, edit last_count))

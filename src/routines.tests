@@ -1,11 +1,11 @@
 import random
 import ./checkout
-import ./model { right_result }
+import ./models/plain_checkout { right_result }
 import ./shop
 
 test "each purpose has the words and figures that the plain version goes by" {
   routine = each(Routine.all)
-  expect routine.purpose == model.purpose(routine)
+  expect routine.purpose == plain_checkout.purpose(routine)
 }
 
 test "a call is shown under its own routine's name" {
@@ -51,7 +51,7 @@ fn handed_on(caller: Request, called: Routine) -> (Text, Int)? {
     (:goods_total(lines, _, _), :member_saving) => ("that", right_result(:basket_total(lines)))
     (:goods_total(lines, points, _), :coupon_saving) =>
       ("what's left", right_result(:goods_total(lines, points, none)))
-    (:line_total(line), :bulk_saving) => ("that cost", model.cost_of_units(line))
+    (:line_total(line), :bulk_saving) => ("that cost", plain_checkout.cost_of_units(line))
     (:delivery_fee(lines, _, _, _), :postage) =>
       ("parcel_weight", right_result(:parcel_weight(lines)))
     (:delivery_fee(lines, _, zone, _), :express_fee) =>

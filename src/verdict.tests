@@ -1,18 +1,20 @@
 import ./cases { Case }
-import ./model
-
-fn call(parent: Size?, is_wrong: Bool) -> Call {
-  Call { request: :units_to_pay(1), result: if is_wrong { 2 } else { 1 }, right_result: 1, parent }
-}
+import ./helpers { made_up_call }
+import ./models/plain_checkout
 
 test "a wrong call is guilty unless a call that it made was wrong" {
-  calls = [call(none, true), call(0, false), call(0, true), call(2, false)]
+  calls = [
+    made_up_call(none, true),
+    made_up_call(0, false),
+    made_up_call(0, true),
+    made_up_call(2, false),
+  ]
   expect judge(calls, 0) == :misled(2) and judge(calls, 1) == :innocent
   expect judge(calls, 2) == :guilty and judge(calls, 3) == :innocent
 }
 
 test "a right call is innocent even if a call that it made was wrong" {
-  calls = [call(none, false), call(0, true)]
+  calls = [made_up_call(none, false), made_up_call(0, true)]
   expect judge(calls, 0) == :innocent and judge(calls, 1) == :guilty
 }
 
@@ -22,7 +24,7 @@ test "in every case, the guilty calls are the swapped routine's wrong ones, and 
     case = Case.numbered(number)
     gone_wrong = tree.positions(case.calls, made => {
       made.request.routine() == case.fault.routine
-        and made.result != model.right_result(made.request)
+        and made.result != plain_checkout.right_result(made.request)
     })
 
     expect guilty_calls(case.calls) == gone_wrong and not gone_wrong.is_empty()

@@ -3,8 +3,8 @@
 //
 // Each figure below is used both to word a purpose and to work out a result. The tests compare the
 // one with routines.stet and the other with checkout.stet, so neither can change without the other.
-import ./routines { Request, Routine }
-import ./shop { Line }
+import ../routines { Request, Routine }
+import ../shop { Line }
 
 data Tier { points: Int, percent: Int }
 
