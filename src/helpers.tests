@@ -3,7 +3,8 @@
 import extra/term_ui as ui
 import extra/tui { Event, Frame, Run, Style }
 import ./app { App }
-import ./cases { CaseNumber }
+import ./cases { Case, CaseNumber }
+import ./faults { Fault }
 import ./tree { Call, Tree }
 import ./view
 
@@ -100,6 +101,21 @@ pub fn Player.start_watching(edit self) {
   _ = @screen()
 }
 
+pub fn first_case_with(fault: Fault) -> CaseNumber {
+  for number in 1..=cases.case_count {
+    if Case.numbered(number).fault == fault { return number }
+  }
+
+  panic("every fault is in some case")
+}
+
+// Returns a player who has accused the checkout, and closed the verdict.
+pub fn after_accusing(number: CaseNumber, size: (Int, Int) = standard_screen) -> Player {
+  var player = Player.new(number, size)
+  _ = player.press("ay{escape}")
+  player
+}
+
 // All that she can notice at one moment, apart from the case's number.
 pub data Glimpse {
   rows: List<List<Run>>,
@@ -127,6 +143,8 @@ const tree_pane = Columns { start: 0, end: 36 }
 const call_pane = Columns { start: 36, end: 80 }
 const wide_dialog = Columns { start: 3, end: 77 }
 const narrow_dialog = Columns { start: 16, end: 64 }
+const tree_text = Columns { start: 1, end: 33 }
+const search_text = Columns { start: 4, end: 75 }
 const debrief_text = Columns { start: 4, end: 76 }
 
 // Each of these reads the screen or one part of it, without borders or line breaks.
@@ -154,6 +172,48 @@ pub fn details_words(frame: Frame) -> Text {
   }
 
   squeezed(text)
+}
+
+// Returns a call's row in the tree, which starts under the header and the pane's border. It has
+// blanks for its branches, and leaves out its mark.
+pub fn tree_line(frame: Frame, at: Size) -> Text {
+  without_borders(part_of(frame.text().lines()[2 + at], tree_text))
+}
+
+// Returns the 11 rows of a search's list on a standard screen, without the scrollbar.
+pub fn search_list(frame: Frame) -> Text {
+  rows = frame.text().lines()[7..18].map(line => "{part_of(line, search_text).trim_end()}")
+  "{rows.join("\n").trim_end()}"
+}
+
+// Returns the rows of the use that's chosen in a search.
+pub fn chosen_use(frame: Frame) -> List<Text> {
+  ui.highlighted_text(frame).lines().map(row => "{row}")
+}
+
+// Returns the rows inside the top dialog's border, without a scrollbar. Its corners are the only
+// ones that are cyan, since it has the focus.
+pub fn dialog_rows(frame: Frame) -> List<Text> {
+  var corners = List<(Size, Size)>()
+  for row, runs in frame.runs() {
+    var column = 0
+    for run in runs {
+      for char in run.text.chars {
+        if char is '╭' | '╯' and run.style.color == :cyan { corners.push((column, row)) }
+        column += 1
+      }
+    }
+  }
+
+  [(start, top), (stop, bottom)] = corners else panic("one dialog has the focus")
+  frame.text().lines()[top + 1..bottom].map(line => {
+    var row = ""
+    for char in line.char_list()[start + 1..stop] {
+      row.push_char(if char == '┃' { ' ' } else { char })
+    }
+
+    "{row.trim()}"
+  })
 }
 
 pub fn squeezed(text: Str) -> Text { text.words().list().join(" ") }

@@ -1,32 +1,8 @@
 // Plays the dialogs on screens that are too short for them.
 import extra/term_ui as ui
-import extra/tui { Frame }
 import ./app { Dialog }
-import ./helpers { Player, down, end, escape, home, page_down, page_up, squeezed, up, words }
-
-// Returns the rows inside the top dialog's border, without a scrollbar. Its corners are the only
-// ones that are cyan, since it has the focus.
-fn dialog_rows(frame: Frame) -> List<Text> {
-  var corners = List<(Size, Size)>()
-  for row, runs in frame.runs() {
-    var column = 0
-    for run in runs {
-      for char in run.text.chars {
-        if char is '╭' | '╯' and run.style.color == :cyan { corners.push((column, row)) }
-        column += 1
-      }
-    }
-  }
-
-  [(start, top), (stop, bottom)] = corners else panic("one dialog has the focus")
-  frame.text().lines()[top + 1..bottom].map(line => {
-    var row = ""
-    for char in line.char_list()[start + 1..stop] {
-      row.push_char(if char == '┃' { ' ' } else { char })
-    }
-
-    "{row.trim()}"
-  })
+import ./helpers {
+  Player, dialog_rows, down, end, escape, home, page_down, page_up, squeezed, up, words,
 }
 
 test "on a short screen, the arrows scroll the help, and its keys stay in view" {

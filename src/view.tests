@@ -1,75 +1,14 @@
-import extra/tui { Frame }
+import extra/term_ui as ui
 import ./cases { Case }
 import ./helpers {
   Player, call_pane_words, dialog_words, down, end, escape, left, page_down, question_words, right,
-  set_aside, squeezed, standard_screen, tall_screen, tree_words, up, words,
+  set_aside, tall_screen, up, words,
 }
 import ./verdict
-
-test "a case begins with the wrong total, the open checkout and the tree" {
-  var player = Player.new(3)
-  frame = player.screen()
-  expect words(frame)
-    .starts_with("Case 3 The total came to $79.15, but should be $79.65. Openings: 0")
-  expect tree_words(frame).contains("checkout $79.15 ✗ goods_total (28) basket_total (23)")
-  expect frame.text().contains("│ │ │ └ bulk_saving")
-  expect call_pane_words(frame).contains("Result $79.15 should be $79.65")
-}
-
-test "a call shows nothing until it's opened" {
-  var player = Player.new(3)
-  closed = player.press("{down}{down}")
-  expect words(closed).contains("Closed.") and not words(closed).contains("70.33")
-  expect not words(closed).contains("jam")
-
-  opened = player.press("\r")
-  expect call_pane_words(opened)
-    .contains("Purpose Adds up line_total for every line. Inputs 2 × jam")
-  expect call_pane_words(opened).contains("Result $70.33 Calls it made line_total closed")
-  expect call_pane_words(player.press(up + " ")).contains("Calls it made basket_total $70.33")
-}
 
 test "opening a call again, or the checkout, costs nothing" {
   var player = Player.new(3)
   expect words(player.press("\r{down}\r\r{down}\r{up}\r")).contains("Openings: 2")
-}
-
-test "Right goes down to a call, and Left goes up to its caller" {
-  var player = Player.new(3)
-  expect ui.highlighted_text(player.press(right.repeat(9))).contains("round_cents")
-  expect ui.highlighted_text(player.press(down + left)).contains("line_total")
-  expect ui.highlighted_text(player.press(left.repeat(9))).contains("checkout")
-}
-
-test "an open call fits on a standard screen, with the values that the run gave it" {
-  number = each(1..=30)
-  var player = Player.new(number)
-  for at, call in Case.numbered(number).calls {
-    player.app.selected = at
-    routine = call.request.routine()
-    inputs = squeezed(wording.inputs(call.request).join(" "))
-    value = wording.value(call.result, routine.unit)
-    shown = call_pane_words(player.press("\r"))
-    expect shown.contains("Purpose {routine.purpose} Inputs {inputs} Result {value} ")
-    expect shown.count(" closed") == player.app.work.calls_made_by(at).size
-  }
-}
-
-// The postage here would be $18.00, but is free. An express_fee on the free postage would be $4.00,
-// which is just the wrong result.
-test "delivery_fee's purpose says which postage the express fee goes by" {
-  var player = Player.new(336)
-  shown = call_pane_words(player.press("/delivery\r\rh"))
-  expect shown.contains("goods $81.37 zone overseas, express delivery Result $4.00 should be $9.00")
-  expect shown.contains("express_fee on the full postage, even if that's free")
-}
-
-// Five of these mugs are paid for. A bulk_saving on the price of all seven would leave $34.40.
-test "line_total's purpose says that free units aren't in the amount for bulk_saving" {
-  var player = Player.new(3)
-  shown = call_pane_words(player.press("/line_total{down}\r\rh"))
-  expect shown.contains("7 × mug $8.00 350 g each 3 for 2 Result $36.00 is right")
-  expect shown.contains("Free units count in its quantity, but not in its amount.")
 }
 
 // In case 3, line_weight leaves out the free mugs. That's row 32, under parcel_weight in row 30.
@@ -237,93 +176,6 @@ test "a wrong guess doesn't beat halving" {
   expect accuse_row(edit player, 0).contains("0 calls, and halving opened 5. Halving opens")
 }
 
-test "n and N go round the uses of the selected function, and open none" {
-  var player = Player.new(3)
-  expect words(player.press(down.repeat(3) + "n")).contains("line_total · use 2 of 4")
-  expect player.app.selected == 8
-  _ = player.press("nnn")
-  expect player.app.selected == 3
-  _ = player.press("N")
-  expect player.app.selected == 20 and player.app.work.openings.is_empty()
-}
-
-test "a search lists the selected function's uses, with values only for the open ones" {
-  var player = Player.new(3)
-  found = dialog_words(player.press(down.repeat(5) + "\r/"))
-  expect found.contains("percent_of in sale_price $0.94 amount $3.75, percent 25")
-  expect found.contains("percent_of in sales_tax closed") and found.count("percent_of in") == 8
-  expect found.count(" closed") == 7
-
-  _ = player.press("{down}\r")
-  expect player.app.selected == 11 and player.app.dialog is none and player.app.work.openings == [5]
-}
-
-// Returns the 11 rows of a search's list on a standard screen, without the scrollbar.
-fn search_list(frame: Frame) -> Text {
-  var rows = ""
-  for line in frame.text().lines()[7..18] {
-    var row = ""
-    for char in line.char_list()[4..75] { row.push_char(char) }
-    rows.add("{row.trim_end()}\n")
-  }
-
-  "{rows.trim_end()}"
-}
-
-test "a search shows an open use's order line with its deal, and a closed use on one row" {
-  var player = Player.new(3)
-  found = player.press("/line_total\r\rn\r/")
-  expect search_list(found) == """
-    line_total    in basket_total  $5.62
-      2 × jam     $3.75 400 g each 25% off
-    line_total    in basket_total  $36.00
-      7 × mug     $8.00 350 g each 3 for 2
-    line_total    in basket_total  closed
-    line_total    in basket_total  closed
-    """
-  expect words(found).contains("Openings: 2")
-}
-
-test "a search shows all of the checkout's inputs at once" {
-  var player = Player.new(3)
-  expect search_list(player.press("/checkout")) == """
-    checkout                       $79.15
-      2 × jam     $3.75 400 g each 25% off
-      7 × mug     $8.00 350 g each 3 for 2
-      7 × tea     $4.50 250 g each 25% off
-      4 × soap    $2.50 100 g each 25% off
-      480 member points
-      no coupon
-      zone local, express delivery
-    """
-}
-
-test "on a small screen, she can still choose any use and go to it" {
-  var player = Player.new(3, each((79, 23), (40, 10), (20, 6), (10, 3)))
-  _ = player.press("ay{escape}")
-  for place, at in player.app.work.calls_named("_") {
-    _ = player.press("/_{down.repeat(place)}\r")
-    expect player.app.selected == at and player.app.dialog is none
-  }
-}
-
-test "a search takes part of any name, and its letters aren't shortcuts" {
-  var player = Player.new(3)
-  _ = player.press("/Tax ra\r")
-  expect player.app.selected == 42 and player.app.dialog is none
-  _ = player.press("/kilo{down}\r")
-  expect player.app.selected == 37
-  _ = player.press("/ WEIGHT \r")
-  expect player.app.selected == 30
-}
-
-test "a search that finds nothing says so, and goes nowhere" {
-  var player = Player.new(3)
-  expect words(player.press("/qé\r")).contains("No call in this case has that name.")
-  _ = player.press(escape)
-  expect player.app.selected == 0 and player.app.dialog is none
-}
-
 test "marks narrow the suspects, and can be taken back" {
   var player = Player.new(3)
   expect words(player.press(down)).contains("Calls · 45 suspects")
@@ -374,37 +226,6 @@ test "the call that's judged is the one that she was asked about, whatever she h
   expect words(player.press("a")).contains("Accuse this call of parcel_weight?")
   expect dialog_words(player.press("y"))
     .contains("misled by one that it made. parcel_weight returned 4900 g")
-}
-
-test "the rule book has every purpose, and costs no openings" {
-  var player = Player.new(3, tall_screen)
-  book = dialog_words(player.press("b"))
-  for routine in Routine.all { expect book.contains("{routine.name} {routine.purpose}") }
-  player.session.resize(standard_screen)
-  expect words(player.press(down.repeat(30))).contains("round_cents Rounds to")
-  _ = player.press(escape)
-  expect player.app == App.new(3)
-}
-
-test "the help fits on a standard screen" {
-  var player = Player.new(3)
-  page = dialog_words(player.press("?"))
-  expect page.contains("One routine in") and page.contains("halve them each time. ↑↓ ←→ move")
-  expect page.contains("Its proof is that call and each call it made. To beat or tie")
-  expect page.contains("open all its proof before you accuse. Open a call")
-  expect page.contains(
-    "accuse the call d see the debrief of your openings, during a case or after it enter play q quit"
-  )
-  _ = player.press("\r")
-  expect player.app == App.new(3)
-}
-
-test "a hint shows an open call's right result, and the report owns up to it" {
-  var player = Player.new(3)
-  expect words(player.press("h/parcel\rh")).contains("Closed.") and player.app.work.hints.is_empty()
-  expect call_pane_words(player.press("\r")).contains("Result 4900 g Calls it made")
-  expect call_pane_words(player.press("hh")).contains("Result 4900 g should be 5600 g")
-  expect words(player.press("ay")).contains("You opened 1 call with 1 hint, and halving")
 }
 
 test "before she opens anything, the only value on any page is the checkout's" {
