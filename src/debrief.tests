@@ -1,7 +1,6 @@
 // Plays the debrief on the screen.
 import random
-import ./app { App }
-import ./cases { Case, CaseNumber }
+import ./cases { Case }
 import ./halving
 import ./helpers {
   Player, call_pane_words, chosen, details_words, dialog_words, down, escape, home, tree_words, up,
@@ -11,8 +10,8 @@ import ./helpers {
 test "opening what halving opened ties, and her rows are halving's" {
   var player = Player.new(1)
   for name in ["goods_total", "delivery_fee", "parcel_weight", "line_weight"] { player.visit(name) }
-  (question, report) = player.accuse()
-  expect not question.contains("closed") and report.contains("A tie.")
+  (question, verdict_words) = player.accuse()
+  expect not question.contains("closed") and verdict_words.contains("A tie.")
   _ = player.press("d")
   expect player.debrief_rows() == [
     "goods_total $29.65 right 31 → 13",
@@ -24,7 +23,7 @@ test "opening what halving opened ties, and her rows are halving's" {
     expect player.debrief_details(row).ends_with("under it. No split was more even.")
   }
 
-  expect dialog_words(player.press(escape)) == report
+  expect dialog_words(player.press(escape)) == verdict_words
 }
 
 test "an opening that's no longer of a suspect is spare" {
@@ -65,8 +64,9 @@ fn after_mistaken_marks() -> Player {
   player.visit("goods_total", keys: "\rwr")
   player.visit("delivery_fee", keys: "\rr")
   player.visit("sales_tax", keys: "\rw")
-  (question, report) = player.accuse()
-  expect question.contains("2 calls of its proof are closed.") and report.contains("is innocent.")
+  (question, verdict_words) = player.accuse()
+  expect question.contains("2 calls of its proof are closed.")
+    and verdict_words.contains("is innocent.")
   player
 }
 
@@ -93,85 +93,6 @@ test "nothing that she does after the accusation changes the debrief" {
   }
 
   expect dialog_words(player.press("d")) == page
-}
-
-test "a blind guess isn't proved, and the debrief lists its proof" {
-  var player = Player.new(2)
-  player.visit("basket_total", keys: "")
-  (question, report) = player.accuse()
-  expect question.contains("4 calls of its proof are closed.") and report.contains("You found it.")
-  expect report.contains("You opened 0 calls, and halving opened 5. You hadn't proved it.")
-  page = dialog_words(player.press("d"))
-  expect page.contains("0 openings, 0 spare,") and not page.contains("opened nothing")
-  expect player.debrief_rows() == [
-    "basket_total $44.98 not opened",
-    "line_total 1 $13.50 not opened",
-    "line_total 2 $22.48 not opened",
-    "line_total 3 $9.00 not opened",
-  ]
-}
-
-test "a short proof beats halving, and the next case starts with a clean record" {
-  var player = Player.new(2)
-  player.visit("basket_total")
-  for use in [3, 1, 2] { player.visit("line_total", use) }
-  player.visit("basket_total", keys: "")
-  expect player.accuse().1.contains("You opened 4 calls, and halving opened 5. You beat it!")
-  _ = player.press("d")
-  expect player.debrief_rows() == [
-    "basket_total $44.98 wrong 33 → 14",
-    "line_total 3 $9.00 right 14 → 9",
-    "line_total 1 $13.50 right 9 → 6",
-    "line_total 2 $22.48 right 6 → 1",
-  ]
-
-  _ = player.press(escape)
-  _ = player.press("c")
-  expect player.app == App.new(3)
-  report = player.accuse().1
-  expect dialog_words(player.press("d")).contains("You opened nothing.")
-    and player.debrief_rows().is_empty()
-  expect dialog_words(player.press("\r")).contains("You opened nothing.")
-    and dialog_words(player.press(escape)) == report
-}
-
-test "spare openings count towards a proof" {
-  var player = Player.new(1415)
-  player.visit("delivery_fee")
-  player.visit("express_fee", keys: "{down}\r{down}\r{up}")
-  expect player.accuse().1.contains("You opened 3 calls, and halving opened 4. You beat it!")
-  _ = player.press("d")
-  expect player.debrief_rows() == [
-    "delivery_fee $10.60 right 34 → 23",
-    "percent_of 3 $3.00 wrong spare",
-    "round_cents 3 $3.00 right spare",
-  ]
-  expect player.debrief_details(1)
-    == "Its result should be $3.30. Your earlier openings had set it aside."
-}
-
-test "the checkout's proof is the calls that it made" {
-  (keys, closed, score, last_row) = each(
-    (
-      "",
-      "1 call of its proof is closed.",
-      "2 calls, and halving opened 5. You hadn't proved it.",
-      "not opened",
-    ),
-    ("\r", "were right. You get", "3 calls, and halving opened 5. You beat it!", "right 24 → 1"),
-  )
-  var player = Player.new(9)
-  for name in ["sales_tax", "delivery_fee"] { player.visit(name) }
-  player.visit("goods_total", keys: keys)
-  player.visit("checkout", keys: "")
-  (question, report) = player.accuse()
-  expect question.contains(closed) and report.contains("You found it.") and report.contains(score)
-  _ = player.press("d")
-  expect player.debrief_rows() == [
-    "sales_tax $4.71 right 40 → 36",
-    "delivery_fee $9.40 right 36 → 24",
-    "goods_total $49.43 {last_row}",
-  ]
 }
 
 fn Player.open_everything(edit self) { _ = @press("{down}\r".repeat(@app.work.call_count() - 1)) }

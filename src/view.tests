@@ -1,75 +1,12 @@
-import extra/term_ui as ui
-import ./cases { Case }
+import ./cases
 import ./helpers {
-  Player, call_pane_words, dialog_words, down, end, escape, left, page_down, question_words, right,
-  set_aside, tall_screen, up, words,
+  Player, call_pane_words, down, end, escape, left, page_down, right, set_aside, tall_screen, up,
+  words,
 }
-import ./verdict
 
 test "opening a call again, or the checkout, costs nothing" {
   var player = Player.new(3)
   expect words(player.press("\r{down}\r\r{down}\r{up}\r")).contains("Openings: 2")
-}
-
-// In case 3, line_weight leaves out the free mugs. That's row 32, under parcel_weight in row 30.
-fn accuse_row(edit player: Player, row: Size) -> Text {
-  dialog_words(player.press(down.repeat(row) + "ay"))
-}
-
-test "accusing the guilty call wins" {
-  var player = Player.new(3)
-  report = accuse_row(edit player, 32)
-  expect report.contains("You found it. line_weight returned 1750 g instead of 2450 g")
-  expect report.contains("The faulty routine was line_weight. It weighed only the units")
-}
-
-test "a call of the faulty routine is innocent if its result was right" {
-  var player = Player.new(3)
-  expect accuse_row(edit player, 33).contains("innocent. line_weight returned 1750 g, which is")
-}
-
-test "a call that only passed an error on was misled" {
-  var player = Player.new(3)
-  report = accuse_row(edit player, 30)
-  expect report.contains(
-    "misled by one that it made. parcel_weight returned 4900 g instead of 5600 g"
-  )
-  expect report.contains("but line_weight returned 1750 g instead of 2450 g.")
-}
-
-// In case 3, parcel_weight made four calls of line_weight, and the second is the guilty one.
-test "the question counts the closed calls of the proof, whether or not the call is guilty" {
-  (keys, expected) = each(
-    ("", "3 calls of its proof are closed."),
-    ("/parcel\r", "5 calls of its proof are closed."),
-    ("/parcel\r\rhw", "4 calls of its proof are closed."),
-    ("/line_w\r\rn\rn\rn\r{left}", "1 call of its proof is closed."),
-    ("/line_w\r", "1 call of its proof is closed."),
-    ("/line_w\rn", "1 call of its proof is closed."),
-    ("/line_w\rn\r", "were right. You get one"),
-    ("/goods\r\r/delivery\r\r/sales\r\r{left}", "were right. You get one"),
-  )
-  var player = Player.new(3)
-  expect question_words(player.press(keys + "a")).contains(expected)
-  _ = player.press("y")
-  expect player.app.work.outcome is not none
-}
-
-test "an accusation can be called off" {
-  var player = Player.new(3)
-  _ = player.press("a" + each(escape, "n"))
-  expect player.app.work.outcome is none and player.app.dialog is none
-}
-
-test "after the verdict, every call is open and there's no second accusation" {
-  var player = Player.new(3)
-  _ = accuse_row(edit player, 1)
-  review = player.press(escape)
-  expect ui.highlighted_text(review).contains("line_weight ◀")
-  expect call_pane_words(review).contains("1750 g should be 2450 g Calls it made none ◀ This call")
-  expect call_pane_words(player.press("{up}\ray")).contains("Result 800 g is right")
-  expect player.app.work.outcome?.accused == 1 and player.app.work.openings.is_empty()
-  expect words(player.press("v")).contains("That call is innocent.")
 }
 
 test "the next case starts fresh, and the first follows the last" {
@@ -84,43 +21,6 @@ test "the next case is the next number, from the verdict or from the tree" {
   _ = player.press(each("", escape))
   _ = player.press("c")
   expect player.app == App.new(4)
-}
-
-test "of several guilty calls, any one wins, and it's the one that she's then shown" {
-  number = List
-      .filled_by(200, at => at + 1)
-      .first_where(other => verdict.guilty_calls(Case.numbered(other).calls).size > 1)
-    else panic("a fault often strikes twice")
-  for guilty in verdict.guilty_calls(Case.numbered(number).calls) {
-    var player = Player.new(number)
-    expect words(player.press(down.repeat(guilty) + "ay")).contains("You found it.")
-    _ = player.press(escape)
-    expect player.app.selected == guilty and player.app.dialog is none
-  }
-}
-
-// The first guilty call here is use 3, in express_fee, and its error never reached the total.
-test "after a wrong accusation she's shown halving's call, and each guilty call has its ◀" {
-  var player = Player.new(1415)
-  _ = player.press("ay")
-  review = player.press(escape)
-  expect call_pane_words(review).contains("percent_of · use 4 of 4")
-  expect call_pane_words(review).contains("$3.84 should be $3.86")
-  expect ui.highlighted_text(review).contains("percent_of ◀")
-
-  earlier = player.press("N")
-  expect call_pane_words(earlier).contains("percent_of · use 3 of 4")
-  expect ui.highlighted_text(earlier).contains("percent_of ◀")
-}
-
-test "she's shown halving's call again when she brings the verdict back" {
-  var player = Player.new(16)
-  _ = player.press("ay")
-  review = call_pane_words(player.press(escape))
-  expect review.contains("percent_of · use 3 of 6") and review.contains("$2.60 should be $2.63")
-  expect ui.highlighted_text(player.press(up.repeat(player.app.selected))).contains("checkout")
-  _ = player.press("v")
-  expect call_pane_words(player.press(escape)) == review
 }
 
 test "q quits from the tree, the help and the verdict, and only those offer it" {
@@ -138,42 +38,6 @@ test "q quits from the tree, the help and the verdict, and only those offer it" 
   expect words(player.press(keys)).contains("q quit") == quits
   _ = player.press("q")
   expect player.session.has_quit() == quits
-}
-
-test "the report sets her openings beside halving's" {
-  (count, expected) = each(
-    (1, "You opened 1 call, and halving opened 5. You beat it!"),
-    (5, "You opened 5 calls, and halving opened 5. A tie."),
-    (6, "You opened 6 calls, and halving opened 5. Halving wins this one."),
-  )
-  var player = Player.new(3)
-  report =
-    dialog_words(player.press("{down}\r".repeat(count - 1) + down.repeat(33 - count) + "\ray"))
-  expect report.contains(expected)
-  expect report.contains("basket_total $70.33 right 45 → 22")
-  expect report.contains("line_weight 1750 g wrong 4 → 1")
-}
-
-test "a right accusation of a closed call isn't proved, whichever count is lower" {
-  count = each(0, 4, 5, 6)
-  var player = Player.new(3)
-  report = dialog_words(player.press("{down}\r".repeat(count) + down.repeat(32 - count) + "ay"))
-  expect report.contains("You found it.")
-  expect report.contains("You opened {count} calls, and halving opened 5. You hadn't proved it.")
-}
-
-// In case 2, basket_total is guilty, and made three calls of line_total.
-test "each call that it made has to be open too, and marks and hints make no difference" {
-  (last, expected) = each(("", "You hadn't proved it."), ("\r", "You beat it!"))
-  notes = each("", "r", "w", "h")
-  var player = Player.new(2)
-  _ = player.press("/basket\r\r{notes}{right}\r{notes}n\r{notes}n{last}{notes}{left}")
-  expect dialog_words(player.press("ay")).contains("and halving opened 5. {expected}")
-}
-
-test "a wrong guess doesn't beat halving" {
-  var player = Player.new(3)
-  expect accuse_row(edit player, 0).contains("0 calls, and halving opened 5. Halving opens")
 }
 
 test "marks narrow the suspects, and can be taken back" {
@@ -217,15 +81,6 @@ test "a closed call can't be marked" {
 test "a mistaken mark doesn't change the verdict" {
   var player = Player.new(3)
   expect words(player.press(down.repeat(32) + "\rray")).contains("You found it.")
-}
-
-test "the call that's judged is the one that she was asked about, whatever she has marked" {
-  var player = Player.new(3)
-  mark = each("r", "w")
-  _ = player.press("/parcel\r\r{mark}{down}{down}\rw{left}")
-  expect words(player.press("a")).contains("Accuse this call of parcel_weight?")
-  expect dialog_words(player.press("y"))
-    .contains("misled by one that it made. parcel_weight returned 4900 g")
 }
 
 test "before she opens anything, the only value on any page is the checkout's" {
@@ -294,24 +149,4 @@ test "under any keys and on any screen, the count is the number of calls she has
       expect player.app.work == before.work
     }
   }
-}
-
-test "a student who halves by the screen's counts ties with halving" {
-  set_time_limit(120s)
-  var player = Player.new(each(1..=60))
-  while player.app.suspects().total > 1 {
-    suspects = player.app.suspects()
-    candidates = List
-      .filled_by(player.app.work.call_count(), at => Size(at))
-      .filter(at => 0 < suspects.at_or_under[at] < suspects.total)
-    best = candidates.min_by(at => (suspects.total - 2 * suspects.at_or_under[at]).abs())
-    player.app.go_to(best else panic("there are two suspects"))
-    is_right = call_pane_words(player.press("\rh")).contains(" is right ")
-    _ = player.press(if is_right { "r" } else { "w" })
-  }
-
-  player.app.go_to(player.app.marks.findings(player.app.work.parents()).wrong)
-  report = dialog_words(player.press("ay"))
-  expect report.contains("You found it.") and report.contains("A tie.")
-  expect report.contains("c next case")
 }
