@@ -3,14 +3,14 @@ import ./helpers { made_up_call, made_up_tree }
 import ./models/plain_calls { is_within }
 import ./tree { Call }
 
-test "a chain of 16 calls takes 4 openings, wherever the fault is" {
+test "halving opens 4 of a chain of 16 calls, wherever the fault is" {
   guilty = each(0..16)
   solution = solve(List.filled_by(16, at => made_up_call(Size.of(at - 1), at <= guilty)))
   expect solution.accused == guilty
   expect solution.openings.map(opening => opening.suspects_left) == [8, 4, 2, 1]
 }
 
-test "a guilty checkout is accused only after each call it made is cleared" {
+test "halving accuses a guilty checkout only after it has cleared each call that it made" {
   solution = solve([
     made_up_call(none, true),
     made_up_call(0, false),
@@ -20,7 +20,7 @@ test "a guilty checkout is accused only after each call it made is cleared" {
   expect solution.accused == 0 and solution.openings.map(opening => opening.at) == [1, 2, 3]
 }
 
-test "a lone call needs no openings" {
+test "halving opens nothing if there's only one call" {
   expect solve([made_up_call(none, true)]) == Solution { openings: [], accused: 0 }
 }
 
@@ -41,7 +41,7 @@ fn plain_solution(calls: [Call]) -> Solution {
   Solution { openings, accused: suspects[0] }
 }
 
-test "in every case, it opens the calls that a plain version does" {
+test "in every case, halving opens the calls that a plain version does" {
   set_time_limit(120s)
   for number in 1..=cases.case_count {
     case = Case.numbered(number)
@@ -51,7 +51,7 @@ test "in every case, it opens the calls that a plain version does" {
   }
 }
 
-test "it agrees with the plain version on any tree" (rest: List<(u8, Bool)>) {
+test "halving agrees with a plain version on any tree" (rest: List<(u8, Bool)>) {
   calls = made_up_tree(rest)
   expect solve(calls) == plain_solution(calls)
 }

@@ -1,8 +1,11 @@
+// Her marks, and the suspects that they leave.
 import random
 import extra/tui { Frame }
 import ./app { App }
 import ./cases { Case }
-import ./helpers { Player, call_pane_words, escape, had_set_aside, tree_words }
+import ./helpers {
+  Player, call_pane_words, down, escape, had_set_aside, left, right, set_aside, tree_words, words,
+}
 import ./routines { Routine }
 import ./verdict
 import ./wording
@@ -114,7 +117,7 @@ test "a mistaken mark is taken on trust, and once it's changed, it's her latest"
 }
 
 // Calls of a function whose inputs take as many rows, and that made as many calls, are as tall.
-test "in every case, that sentence leaves room for the rest of the call on a standard screen" {
+test "in every case, a call's pane fits a standard screen when it says that marks set it aside" {
   set_time_limit(120s)
   var kinds = Set<(Routine, Size, Size)>()
   for number in 1..=cases.case_count {
@@ -136,4 +139,47 @@ test "in every case, that sentence leaves room for the rest of the call on a sta
       expect shown.contains("{had_set_aside} Purpose ") and shown.contains("w wrong h hint")
     }
   }
+}
+
+test "marks narrow the suspects, and can be taken back" {
+  var player = Player.new(3)
+  expect words(player.press(down)).contains("Calls · 45 suspects")
+  expect call_pane_words(player.screen())
+    .contains("leaves 28 suspects. If it's right, that leaves 17.")
+  cleared = words(player.press("\rr{down}"))
+  expect cleared.contains("17 suspects") and cleared.contains("goods_total $66.81 ✓")
+  expect call_pane_words(player.screen()).contains(set_aside)
+  expect words(player.press("/parcel\r\rw")).contains("Calls · 5 suspects")
+  expect words(player.press("w")).contains("Calls · 17 suspects")
+}
+
+// In case 1, the first two calls of line_weight are guilty, and the third is innocent.
+test "a true mark sets other calls aside, whether they're guilty or not" {
+  var player = Player.new(1)
+  marked = player.press("/line_weight\r\rw")
+  expect call_pane_words(marked).contains("Result 300 g") and words(marked).contains("· 1 suspect ")
+
+  (keys, judgment) =
+    each(("n", "You found it."), ("nn", "That call is innocent."), (left, "misled"))
+  expect call_pane_words(player.press(keys)).contains("open it. {set_aside}")
+  expect words(player.press("ay")).contains(judgment)
+}
+
+test "a guilty call under one that's rightly marked right is set aside, and still wins" {
+  var player = Player.new(1415)
+  marked = player.press("/delivery_fee\r\rr")
+  expect call_pane_words(marked).contains("Result $10.60") and words(marked).contains("23 suspects")
+  expect call_pane_words(player.press("/express_fee\r{right}")).contains("open it. {set_aside}")
+  expect words(player.press("ay")).contains("You found it.")
+  expect call_pane_words(player.press(escape)).contains("percent_of · use 3 of 4")
+}
+
+test "a closed call can't be marked" {
+  var player = Player.new(3)
+  expect words(player.press(down + each("r", "w"))).contains("45 suspects")
+}
+
+test "a mistaken mark doesn't change the verdict" {
+  var player = Player.new(3)
+  expect words(player.press(down.repeat(32) + "\rray")).contains("You found it.")
 }

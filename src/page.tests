@@ -18,7 +18,7 @@ test "on a short screen, the arrows scroll the help, and its keys stay in view" 
   expect ui.highlighted_text(player.press("\r")).starts_with("checkout")
 }
 
-test "they scroll the verdict too, which starts at its top each time" {
+test "on a short screen, the verdict scrolls, and starts at its top each time" {
   var player = Player.new(1, (60, 12))
   player.visit("line_weight")
   top = dialog_rows(player.press("ay"))

@@ -250,7 +250,7 @@ test "any game agrees with the plain model" (number: CaseNumber, moves: Moves) {
 }
 
 // Generated lists are mostly short, and few of their marks meet.
-test "so does a long game" {
+test "a long game agrees with the plain model" {
   set_time_limit(120s)
   number = each(1..=10)
   var rng = random.new(number)
@@ -261,7 +261,7 @@ test "so does a long game" {
 }
 
 // In case 3, parcel_weight in row 30 is under delivery_fee in row 29, and made rows 31 to 34.
-test "so does one with several hints, and wrong marks that are made from the bottom up" {
+test "a game with several hints, and wrong marks from the bottom up, agrees with the plain model" {
   expect_game_agrees(3, [
     Move { place: 30, keys: [:open, :hint, :wrong] },
     Move { place: 29, keys: [:open, :search, :wrong] },

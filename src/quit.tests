@@ -1,4 +1,4 @@
-// Plays the question that q asks before it throws a case away.
+// Quitting, and the question that q asks before it throws a case away.
 import random
 import ./cases { CaseNumber }
 import ./helpers {
@@ -25,6 +25,23 @@ test "q asks first in the tree and in the help, and only q and Escape answer" {
   expect dialog_words(player.press("q")).contains(question) and not player.session.has_quit()
   _ = player.press("q")
   expect player.session.has_quit()
+}
+
+test "with nothing to lose, q quits from the tree, the help and the verdict, and no other dialog" {
+  (keys, quits) = each(
+    ("", true),
+    ("?", true),
+    ("ay", true),
+    ("b", false),
+    ("a", false),
+    ("/", false),
+    ("d", false),
+    ("ayd", false),
+  )
+  var player = Player.new(3)
+  expect words(player.press(keys)).contains("q quit") == quits
+  _ = player.press("q")
+  expect player.session.has_quit() == quits
 }
 
 test "q quits at once before her first opening, and after her accusation" {
@@ -77,7 +94,7 @@ const other_keys: List<Text> = [
   "\x1b[200~q\x1b[201~{wheel_down(3, 3)}{click(3, 4)}",
 ]
 
-test "wherever she's asked, no other key answers, and Escape brings back her case and her screen" {
+test "only q and Escape answer the question about quitting, and Escape brings back her screen" {
   set_time_limit(120s)
   number = each(1..=10)
   wander(number, each(sizes), player => {

@@ -50,13 +50,13 @@ fn expect_discreet_replay(calls: Tree, edit rng: random.Rng) {
   expect steps(twin, openings, answered) == taken
 }
 
-test "in every case, opening the calls in a random order agrees with a plain version" {
+test "in every case, a replay of openings in a random order agrees with a plain version" {
   set_time_limit(120s)
   var rng = random.new(1)
   for number in 1..=cases.case_count { expect_sound_replay(Case.numbered(number).calls, edit rng) }
 }
 
-test "in every case, so does a replay with only some answers, and it gives no others away" {
+test "in every case, a replay with some answers agrees with a plain one, and gives no others away" {
   set_time_limit(120s)
   var rng = random.new(2)
   for number in 1..=cases.case_count {
@@ -64,7 +64,10 @@ test "in every case, so does a replay with only some answers, and it gives no ot
   }
 }
 
-test "so does any tree" (rest: List<(u8, Bool)>, seed: u8) {
+test "on any tree, a replay with all or some answers agrees with a plain version" (
+  rest: List<(u8, Bool)>,
+  seed: u8,
+) {
   calls = made_up_tree(rest)
   var rng = random.new(seed)
   expect_sound_replay(calls, edit rng)

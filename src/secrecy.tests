@@ -3,7 +3,7 @@
 // mustn't be able to tell them apart, by any character, color or key.
 import random
 import ./cases { Case, CaseNumber }
-import ./helpers { Glimpse, Player, standard_screen, tall_screen, up }
+import ./helpers { Glimpse, Player, standard_screen, tall_screen, up, words }
 import ./investigation { Investigation }
 
 fn expect_twin_looks_the_same(number: CaseNumber, size: (Int, Int), scene: fn(edit Player)) {
@@ -88,7 +88,7 @@ fn take_step(edit player: Player, step: Step) {
   }
 }
 
-test "nor does anything else that she can do, on any screen" (
+test "random play gives nothing away, on any case and any screen" (
   number: CaseNumber,
   extra_columns: u8,
   extra_rows: u8,
@@ -99,4 +99,18 @@ test "nor does anything else that she can do, on any screen" (
   expect_twin_looks_the_same(number, size, (edit player) => {
     for step in steps { take_step(edit player, step) }
   })
+}
+
+test "before she opens anything, the only value on any page is the checkout's" {
+  var player = Player.new(each(1..=10), tall_screen)
+  for at in 1..player.app.work.call_count() {
+    player.app.go_to(at)
+
+    // These are the two totals in the header, and the checkout's row in the tree.
+    page = words(player.press("rwh"))
+    expect page.count("$") == 3
+      and not [" g ", " kg ", "%", " units "].any(unit => page.contains(unit))
+    search = words(player.press("/"))
+    expect search.count("$") == 3 and search.count(" closed") == player.app.uses().0.size
+  }
 }

@@ -1,6 +1,6 @@
 // Types into the built program, PROGRAM, on a terminal of its own, and checks what it draws.
 //
-// It plays one case to the end. Whole screens are tested in src/view.tests.
+// It plays one case to the end. Whole screens are tested in src, by the Player of helpers.tests.
 import exec
 import net
 import settings
