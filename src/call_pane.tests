@@ -2,7 +2,7 @@
 import ./cases { Case }
 import ./faults { Fault }
 import ./helpers {
-  Player, after_accusing, call_pane_words, down, first_case_with, squeezed, up, words,
+  Player, after_accusing, call_pane_words, chosen, down, end, first_case_with, squeezed, up, words,
 }
 import ./models/plain_calls { due, is_guilty, is_wrong, made_by, name, returned }
 import ./wording
@@ -73,4 +73,13 @@ test "after the verdict, each call shows its right result and what its own calls
     expect shown.contains("Result {returned(call)} {check} Calls it made {list} ")
     expect shown.contains("This call is guilty.") == is_guilty(calls, at)
   }
+}
+
+test "after Tab, the keys scroll the call's pane, which starts at its top when she comes back" {
+  var player = Player.new(1, (60, 12))
+  lines = player.press("\t{end}").text().lines()
+  border = lines.find_where(line => line.starts_with("╰")) else panic("the panes have a border")
+  expect lines[border - 1].contains("sales_tax      closed") and player.app.selected == root
+  expect chosen(player.press("\t{down}")).contains("goods_total")
+  expect player.press(up).text().lines()[2].contains("│ Purpose")
 }

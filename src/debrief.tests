@@ -2,7 +2,7 @@
 import random
 import ./cases { Case }
 import ./halving
-import ./helpers { Player, chosen, dialog_words, escape, home }
+import ./helpers { Player, chosen, dialog_words, escape, home, style_near }
 
 test "opening what halving opened ties, and her debrief's rows are halving's" {
   var player = Player.new(1)
@@ -225,4 +225,21 @@ test "during a case, a mark is called mistaken only once she has taken the call'
   expect dialog_words(player.screen())
     .contains("2 openings, 1 spare, 1 mistaken mark, 1 hint (going by hints)")
   expect player.debrief_rows()[0] == "delivery_fee $3.50 wrong 31 → 8 hint marked right ✓"
+}
+
+test "right is green and wrong is red, in the debrief and in halving's steps, and ? is neither" {
+  var player = Player.new(1)
+  for name in ["goods_total", "delivery_fee"] { player.visit(name, keys: "\rh") }
+  player.visit("parcel_weight")
+  during = player.press("d")
+  expect style_near(during, "$29.65 right", "right").color == :green
+  expect style_near(during, "$3.50 wrong", "wrong").color == :red
+  expect style_near(during, "1950 g ?", "?").color is not (:green | :red)
+
+  _ = player.press(escape)
+  after = player.press("ay")
+  expect style_near(after, "$29.65 right", "right").color == :green
+  for step in ["$3.50 wrong", "1950 g wrong", "300 g wrong"] {
+    expect style_near(after, step, "wrong").color == :red
+  }
 }

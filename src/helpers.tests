@@ -59,6 +59,11 @@ pub fn Player.send(edit self, event: Event) -> Frame {
   @screen()
 }
 
+// Clicks on a call's row, in a tree that hasn't scrolled.
+pub fn Player.click_call(edit self, at: Size) -> Frame {
+  @press(click(20, first_tree_row + at + 1))
+}
+
 // Selects a call and closes any dialog, with no keys.
 pub fn Player.go_to(edit self, at: Size) {
   @app.go_to(at)
@@ -174,10 +179,27 @@ pub fn details_words(frame: Frame) -> Text {
   squeezed(text)
 }
 
-// Returns a call's row in the tree, which starts under the header and the pane's border. It has
-// blanks for its branches, and leaves out its mark.
+const first_tree_row = 2  // under the header and the pane's border
+
+// Returns a call's row in the tree. It has blanks for its branches, and leaves out its mark.
 pub fn tree_line(frame: Frame, at: Size) -> Text {
-  without_borders(part_of(frame.text().lines()[2 + at], tree_text))
+  without_borders(part_of(frame.text().lines()[first_tree_row + at], tree_text))
+}
+
+// Returns the style of some text in a call's row of the tree.
+pub fn tree_style(frame: Frame, at: Size, text: Str) -> Style {
+  style_in_row(frame, first_tree_row + at, text)
+}
+
+// Returns the style of some text, in the first row that has the words `near`.
+pub fn style_near(frame: Frame, near: Str, text: Str) -> Style {
+  row = frame.text().lines().find_where(line => squeezed(line).contains(near))
+  style_in_row(frame, row else panic("no row has {near}"), text)
+}
+
+fn style_in_row(frame: Frame, row: Size, text: Str) -> Style {
+  frame.runs()[row].first_where(run => run.text.contains(text))?.style
+    else panic("the row doesn't have {text}")
 }
 
 // Returns the 11 rows of a search's list on a standard screen, without the scrollbar.

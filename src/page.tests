@@ -2,7 +2,8 @@
 import extra/term_ui as ui
 import ./app { Dialog }
 import ./helpers {
-  Player, dialog_rows, down, end, escape, home, page_down, page_up, squeezed, up, words,
+  Player, dialog_rows, down, end, escape, home, page_down, page_up, squeezed, standard_screen, up,
+  words,
 }
 
 test "on a short screen, the arrows scroll the help, and its keys stay in view" {
@@ -30,6 +31,13 @@ test "on a short screen, the verdict scrolls, and starts at its top each time" {
     and dialog_rows(bottom)[8..] == top[8..]
   _ = player.press(escape)
   expect dialog_rows(player.press("v")) == top
+}
+
+test "c in the verdict moves on by just one case, whether or not the verdict scrolls" {
+  var player = Player.new(1, each((60, 12), standard_screen))
+  _ = player.press("ay{end}")
+  shown = words(player.press("c"))
+  expect shown.starts_with("Case 2 ") and shown.contains("Openings: 0") and player.app == App.new(2)
 }
 
 // The keys that open a dialog, and the ones that it has to show. A new dialog needs a row here.

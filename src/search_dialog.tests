@@ -2,8 +2,8 @@
 import random
 import ./cases { Case }
 import ./helpers {
-  Player, after_accusing, backspace, chosen_use, click, dialog_words, down, escape, page_down,
-  page_up, search_list, standard_screen, up, wheel_down, wheel_up, words,
+  Player, after_accusing, backspace, call_pane_words, chosen_use, click, dialog_words, down, escape,
+  page_down, page_up, search_list, standard_screen, up, wheel_down, wheel_up, words,
 }
 import ./models/plain_calls { name, returned }
 import ./routines { Routine }
@@ -190,4 +190,16 @@ test "however she moves through a search, the chosen use is wholly in view" {
       player.session.resize(standard_screen)
     }
   }
+}
+
+test "a search starts on the selected use, and on the first one found once she types" {
+  var player = Player.new(1)
+  player.visit("line_weight", 3, "")
+  uses = player.app.work.calls_named("line_weight")
+  expect dialog_words(player.press("/")).contains("line_weight (or type another name)")
+  expect player.app.search_results() == uses and player.app.search.row == 2
+
+  found = player.press("line_t\r")
+  expect call_pane_words(found).contains("line_total · use 1 of 3")
+  expect words(found).contains("Openings: 0")
 }

@@ -21,6 +21,15 @@ test "the next case is the next number, from the verdict or from the tree" {
   expect player.app == App.new(4)
 }
 
+test "at the checkout, c, v, y, r, w and h do nothing, and the guides leave the screen as it was" {
+  var player = Player.new(1)
+  start = player.screen().runs()
+  for key in ["c", "v", "y", "r", "w", "h"] { expect player.press(key).runs() == start }
+  for (opening, closing) in [("?", escape), ("b", "b")] {
+    expect player.press(opening).runs() != start and player.press(closing).runs() == start
+  }
+}
+
 const keys_to_try = [
   up,
   down,
