@@ -40,24 +40,18 @@ fn closed_call(suspects: Suspects, at: Size) {
 }
 
 fn open_call(work: Investigation, at: Size, sight: Sight) {
-  routine = work.routine(at)
-  section("Purpose", () => ui.text(routine.purpose))
+  section("Purpose", () => ui.text(work.routine(at).purpose))
   section("Inputs", () => ui.text(wording.inputs(sight.request).join("\n")))
 
-  var runs: List<Run> = [Run { text: wording.value(sight.result, routine.unit), style: strong }]
-  if sight.right_result is some(right) {
-    runs.push(
-      if right == sight.result {
-        Run { text: "  is right", style: good }
-      } else {
-        Run { text: "  should be {wording.value(right, routine.unit)}", style: bad }
-      }
-    )
-  }
+  var runs: List<Run> = [Run { text: result_text(sight), style: strong }]
+  if sight.correctness() is :right { runs.push(Run { text: "  is right", style: good }) }
+  if correction(sight) is some(due) { runs.push(Run { text: "  should be {due}", style: bad }) }
 
   section("Result", () => ui.styled_text(runs))
   section("Calls it made", () => calls_made(work, at))
-  if sight.right_result is none { ui.label("Check it: r right  w wrong  h hint", style: faint) }
+  if sight.correctness() is :unknown {
+    ui.label("Check it: r right  w wrong  h hint", style: faint)
+  }
 
   if work.outcome is some(outcome) and outcome.guilty_calls.has(at) {
     ui.label("◀ This call is guilty.", style: bad)

@@ -46,7 +46,8 @@ fn count_after(step: Step) -> Int? {
 // Saying whether a mark is mistaken would give away a result that she has no hint for.
 fn mistaken_mark(work: Investigation, marks: Marks, at: Size) -> Mark? {
   mark = try marks.get(at)
-  sight = work.look(at) else panic("only an open call can be marked")
-  right = try sight.right_result
-  if (mark is :right) == (right == sight.result) { none } else { mark }
+  match (mark, work.sight(at).correctness()) {
+    (:right, :wrong(_)) | (:wrong, :right) => mark
+    else => none
+  }
 }

@@ -37,24 +37,22 @@ fn debrief_heading(work: Investigation, rows: [Row]) -> Text {
   ].join(", ")
 
   // A count of 0 mistaken marks mustn't seem to vouch for marks that weren't checked.
-  is_partial = rows.any(row => row_results(work, row).1 is none)
+  is_partial = rows.any(row => work.sight(row.at).correctness() is :unknown)
   if is_partial { "{counts} (going by hints)" } else { counts }
 }
 
-// Returns a row's result, and the right one if she has been shown that.
-fn row_results(work: Investigation, row: Row) -> (Int, Int?) {
-  sight = work.look(row.at) else panic("she opened the call, or the case is over")
-  (sight.result, sight.right_result)
-}
-
 fn debrief_row(work: Investigation, row: Row) {
-  (actual, right) = row_results(work, row)
+  sight = work.sight(row.at)
   ui.row(gap: 2, () => {
     ui.label(name_and_use(work, row.at), width: :fixed(15))
-    ui.label(wording.value(actual, work.routine(row.at).unit), align: :right, width: :fixed(7))
+    ui.label(result_text(sight), align: :right, width: :fixed(7))
     if row.step is some(step) {
-      finding = if right is none { "?" } else if right == actual { "right" } else { "wrong" }
-      ui.label(finding, style: result_style(work, row.at), width: :fixed(5))
+      correctness = sight.correctness()
+      ui.label(
+        correctness_word(correctness),
+        style: correctness_style(correctness),
+        width: :fixed(5),
+      )
       change = if step.is_spare() { "spare" } else { suspects_change(row) }
       ui.label(change, align: :right, width: :fixed(7))
     } else {
@@ -76,14 +74,12 @@ fn suspects_change(row: Row) -> Text {
 }
 
 fn row_details(work: Investigation, row: Row) {
-  (actual, right) = row_results(work, row)
-  if right is none {
+  sight = work.sight(row.at)
+  if sight.correctness() is :unknown {
     ui.text("A hint, or your accusation, will show whether its result is right.")
   }
 
-  if right is some(due) and due != actual {
-    ui.text("Its result should be {wording.value(due, work.routine(row.at).unit)}.", style: bad)
-  }
+  if correction(sight) is some(due) { ui.text("Its result should be {due}.", style: bad) }
 
   step = row.step else return ui.text("It's part of your accusation's proof, and it was closed.")
   if step.is_spare() { return ui.text("Your earlier openings had set it aside.") }

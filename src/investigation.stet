@@ -80,6 +80,14 @@ table standing(is_right: Bool, is_proof_open: Bool, difference: Int) -> Standing
 // What she can see of an open call.
 pub data Sight { request: Request, result: Int, right_result: Int? }
 
+// Whether a result is right, as far as she has been told.
+pub type Correctness = unknown | right | wrong(should_be: Int)
+
+pub fn Sight.correctness(self) -> Correctness {
+  due = @right_result else return :unknown
+  if due == @result { :right } else { :wrong(due) }
+}
+
 pub fn Investigation.new(take case: Case) -> Investigation {
   claim result.case == case and result.outcome is none
   claim result.openings.is_empty() and result.hints.is_empty()
@@ -145,6 +153,9 @@ pub fn Investigation.look(self, at: Size) -> Sight? {
   right_result = if @is_answered(at) { call.right_result } else { none }
   Sight { request: call.request, result: call.result, right_result }
 }
+
+// Looks at a call that has to be open, such as the checkout, or any call after the accusation.
+pub fn Investigation.sight(self, at: Size) -> Sight { @look(at) else panic("the call is open") }
 
 // The accusation opens every call, for free.
 fn Investigation.is_open(self, at: Size) -> Bool {

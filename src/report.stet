@@ -52,14 +52,9 @@ fn verdict_text(work: Investigation, outcome: Outcome) {
 }
 
 fn what_it_returned(work: Investigation, at: Size) -> Text {
-  routine = work.routine(at)
-  (actual, right) = both_results(work, at)
-  returned = "{routine.name} returned {wording.value(actual, routine.unit)}"
-  if actual == right {
-    returned
-  } else {
-    "{returned} instead of {wording.value(right, routine.unit)}"
-  }
+  sight = work.sight(at)
+  returned = "{work.routine(at).name} returned {result_text(sight)}"
+  if correction(sight) is some(due) { "{returned} instead of {due}" } else { returned }
 }
 
 fn comparison(work: Investigation, outcome: Outcome) {
@@ -94,12 +89,12 @@ table remark(standing: Standing) -> Str {
 }
 
 fn halving_step(work: Investigation, opening: Opening, suspects: Int) {
-  (actual, right) = both_results(work, opening.at)
-  routine = work.routine(opening.at)
+  sight = work.sight(opening.at)
+  correctness = sight.correctness()
   ui.row(gap: 2, padding: (1, 0), () => {
-    ui.label(routine.name, width: :fixed(13))
-    ui.label(wording.value(actual, routine.unit), align: :right, width: :fixed(7))
-    ui.label(if actual == right { "right" } else { "wrong" }, style: result_style(work, opening.at))
+    ui.label(work.routine(opening.at).name, width: :fixed(13))
+    ui.label(result_text(sight), align: :right, width: :fixed(7))
+    ui.label(correctness_word(correctness), style: correctness_style(correctness))
     ui.label("{suspects} → {opening.suspects_left}", align: :right, width: :fixed(7))
     ui.label("■".repeat(opening.suspects_left), style: Style { color: :cyan }, width: :fill)
   })

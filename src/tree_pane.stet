@@ -45,19 +45,6 @@ fn row_title(work: Investigation, at: Size) -> Text {
   "{work.routine(at).name}{if is_guilty { " ◀" } else { "" }}"
 }
 
-// A result is colored only once the right one is known.
-fn result_style(work: Investigation, at: Size) -> Style {
-  sight = work.look(at) else return faint
-  right = sight.right_result else return strong
-  if sight.result == right { good } else { bad }
-}
-
-// Returns none if the call is closed.
-fn shown_result(work: Investigation, at: Size) -> Text? {
-  sight = try work.look(at)
-  wording.value(sight.result, work.routine(at).unit)
-}
-
 // Returns the lines that join a call's row to the rest of the tree.
 fn branches(work: Investigation, at: Size) -> Text {
   var drawn = "", child = at

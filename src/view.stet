@@ -5,13 +5,13 @@ import extra/tui { Run, Style }
 import ./app { App, Suspects }
 import ./debrief { Row }
 import ./halving { Opening }
-import ./investigation { Investigation, Outcome, Sight, Standing }
+import ./investigation { Correctness, Investigation, Outcome, Sight, Standing }
 import ./replay { Step }
 import ./routines { Routine }
 import ./tree { root }
 import ./wording
 
-part tree_pane, call_pane, search_dialog, report, debrief_dialog, guides, quit, page
+part tree_pane, call_pane, results, search_dialog, report, debrief_dialog, guides, quit, page
 
 const strong = Style { bold: true }
 const faint = Style { dim: true }
@@ -63,14 +63,9 @@ fn footer(app: App) {
 }
 
 fn complaint(work: Investigation) -> Text {
-  (charged, due) = both_results(work, root)
-  "The total came to {wording.value(charged, :cents)}, but should be {wording.value(due, :cents)}."
-}
-
-// Returns a call's result, and the right one.
-fn both_results(work: Investigation, at: Size) -> (Int, Int) {
-  sight = work.look(at) else panic("the call is the checkout, or the case is over")
-  (sight.result, sight.right_result else panic("the call is the checkout, or the case is over"))
+  total = work.sight(root)
+  due = correction(total) else panic("no case has the right total")
+  "The total came to {result_text(total)}, but should be {due}."
 }
 
 fn shortcuts(edit app: App) {
