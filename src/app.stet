@@ -1,7 +1,7 @@
 // The state of the interface, and what the student can do to it.
 import ./cases { Case, CaseNumber }
 import ./debrief
-import ./investigation { Investigation }
+import ./investigation { Investigation, Uses }
 import ./marks { Mark, Marks }
 
 pub type Dialog = accusation | report | debrief | search | rule_book | help
@@ -70,28 +70,21 @@ pub fn App.suspects(self) -> Suspects {
   Suspects { total: counts.count(count => count > 0), at_or_under: counts }
 }
 
-// Returns every call of the selected call's function, and which of those it is.
-pub fn App.uses(self) -> (List<Size>, Size) {
-  calls = @work.uses_of(@work.routine(@selected))
-  place = calls.find(@selected) else panic("a call is a use of its own function")
-  (calls, place)
-}
-
 // Goes forward or back through the uses of the selected function, and around at the ends.
 pub fn App.step_through_uses(edit self, step: Int) {
-  (calls, place) = @uses()
+  Uses { calls, place } = @work.uses(@selected)
   @selected = calls[(place + step).floor_mod(calls.size)]
 }
 
 pub fn App.start_search(edit self) {
-  @search = Search { row: @uses().1 }
+  @search = Search { row: @work.uses(@selected).place }
   @dialog = :search
 }
 
 // With nothing typed, it finds the uses of the selected function.
 pub fn App.search_results(self) -> List<Size> {
   name = @search.text.trim().lower_ascii().replace(" ", "_")
-  if name.is_empty() { @uses().0 } else { @work.calls_named(name) }
+  if name.is_empty() { @work.uses(@selected).calls } else { @work.calls_named(name) }
 }
 
 pub fn App.go_to(edit self, at: Size) { (@selected, @dialog) = (at, none) }

@@ -2,9 +2,9 @@
 part of view
 
 fn call_pane(app: App) {
-  (calls, place) = app.uses()
+  uses = app.work.uses(app.selected)
   name = app.work.routine(app.selected).name
-  title = if calls.size == 1 { "{name}" } else { "{name} · use {place + 1} of {calls.size}" }
+  title = uses.number().map(number => "{name} · use {number} of {uses.calls.size}") else name
   ui.panel(title, width: :fill, padding: (1, 0), () => {
     // The name makes each call's text start at the top.
     ui.component("call {app.selected}", () => ui.scroll("details", () => {

@@ -91,10 +91,7 @@ fn row_details(work: Investigation, row: Row) {
   ui.text("Halving would have opened {name_and_use(work, better.at)}, with {better.suspects}.")
 }
 
-// A function that has several uses is followed by the number of this one.
 fn name_and_use(work: Investigation, at: Size) -> Text {
-  routine = work.routine(at)
-  calls = work.uses_of(routine)
-  place = calls.find(at) else panic("a call is a use of its own function")
-  if calls.size == 1 { "{routine.name}" } else { "{routine.name} {place + 1}" }
+  name = work.routine(at).name
+  work.uses(at).number().map(number => "{name} {number}") else name
 }

@@ -113,8 +113,19 @@ pub fn Investigation.calls_made_by(self, at: Size) -> List<Size> {
   tree.positions(@case.calls, call => call.parent == at)
 }
 
-pub fn Investigation.uses_of(self, routine: Routine) -> List<Size> {
-  tree.positions(@case.calls, call => call.request.routine() == routine)
+// Every call of one function, in the tree's order, and the place among them of the one in question.
+pub data Uses { calls: List<Size>, place: Size }
+
+// Returns the number that the screen gives this use. A function's only use has none.
+pub fn Uses.number(self) -> Int? {
+  if @calls.size == 1 { none } else { @place + 1 }
+}
+
+pub fn Investigation.uses(self, at: Size) -> Uses {
+  routine = @routine(at)
+  calls = tree.positions(@case.calls, call => call.request.routine() == routine)
+  place = calls.find(at) else panic("a call is a use of its own function")
+  Uses { calls, place }
 }
 
 pub fn Investigation.calls_named(self, part_of_name: Str) -> List<Size> {

@@ -111,6 +111,6 @@ test "before she opens anything, the only value on any page is the checkout's" {
     expect page.count("$") == 3
       and not [" g ", " kg ", "%", " units "].any(unit => page.contains(unit))
     search = words(player.press("/"))
-    expect search.count("$") == 3 and search.count(" closed") == player.app.uses().0.size
+    expect search.count("$") == 3 and search.count(" closed") == player.app.work.uses(at).calls.size
   }
 }
