@@ -25,6 +25,10 @@ doesn't look for other counts that happen to be the same either way.
 It's best on a screen of at least 80 by 24. On a shorter one, ↑ ↓, Home, End and the paging keys
 scroll the help, the verdict and the question before an accusation.
 
+There's one known fault. On a narrow screen that's just too short for the verdict or that question,
+such as 60 by 18 for case 1's verdict, the dialog may cut off its last key and miss key presses.
+Resizing the terminal gets around it.
+
 | Key | What it does |
 |-|-|
 | ↑ ↓ | Moves through the calls |

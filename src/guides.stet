@@ -14,17 +14,22 @@ const key_guide = [
 ]
 
 fn help_dialog(edit app: App) {
-  page("help", "Find the Guilty Function", :fixed(76), ["enter play", "q quit"], () => {
-    ui.text(
-      "One routine in this shop's checkout has been swapped for a faulty version. Find a guilty call: one that returned a wrong result, although all the calls it made were right. Its proof is that call and each call it made. To beat or tie halving, open all its proof before you accuse."
-    )
-    ui.text(
-      "Open a call, and check its result against its own inputs, even if those look wrong. Use as few openings as you can. A number such as (12) counts the suspects at or under a call, so try to halve them each time."
-    )
-    ui.column(() => for (keys, meaning) in key_guide { guide_row(keys, 5, meaning) })
-    if ui.is_pressed(:enter, help: "play") or ui.is_pressed(:escape) { app.dialog = none }
-    quit_key(edit app)
-  })
+  page(edit app, "help", "Find the Guilty Function", :fixed(76), _ => help_text(), help_keys)
+}
+
+fn help_text() {
+  ui.text(
+    "One routine in this shop's checkout has been swapped for a faulty version. Find a guilty call: one that returned a wrong result, although all the calls it made were right. Its proof is that call and each call it made. To beat or tie halving, open all its proof before you accuse."
+  )
+  ui.text(
+    "Open a call, and check its result against its own inputs, even if those look wrong. Use as few openings as you can. A number such as (12) counts the suspects at or under a call, so try to halve them each time."
+  )
+  ui.column(() => for (keys, meaning) in key_guide { guide_row(keys, 5, meaning) })
+}
+
+fn help_keys(edit app: App, edit keys: PageKeys) {
+  if keys.is_pressed(:enter, "play") or ui.is_pressed(:escape) { app.dialog = none }
+  if keys.is_pressed(:char('q'), "quit") { quit_or_ask(edit app) }
 }
 
 // A call near the top can't be judged without the purposes of the routines under it.

@@ -1,10 +1,8 @@
 // Quitting, and the question that comes first in the middle of a case.
 part of view
 
-fn quit_key(edit app: App) {
-  if ui.is_pressed(:char('q'), help: "quit") {
-    if app.has_work_to_lose() { app.is_asked_to_quit = true } else { ui.quit() }
-  }
+fn quit_or_ask(edit app: App) {
+  if app.has_work_to_lose() { app.is_asked_to_quit = true } else { ui.quit() }
 }
 
 fn quit_dialog(edit app: App) {

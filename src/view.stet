@@ -78,13 +78,14 @@ fn shortcuts(edit app: App) {
     if ui.is_pressed(:char('w'), help: "wrong") { app.mark(:wrong) }
     if ui.is_pressed(:char('h')) { app.work.take_hint(app.selected) }
     if ui.is_pressed(:char('a'), help: "accuse") { app.dialog = :accusation }
-    if ui.is_pressed(:char('d')) { app.start_debrief() }  // The footer has no room for it.
   } else {
     if ui.is_pressed(:char('c'), help: "next case") { app.next_case() }
     if ui.is_pressed(:char('v'), help: "verdict") { app.dialog = :report }
-    if ui.is_pressed(:char('d'), help: "debrief") { app.start_debrief() }
   }
 
+  // Until she accuses, the footer has no room for this key.
+  debrief_help = if app.work.outcome is none { "" } else { "debrief" }
+  if ui.is_pressed(:char('d'), help: debrief_help) { app.start_debrief() }
   if ui.is_pressed(:char('/'), help: "search") { app.start_search() }
   if ui.is_pressed(:char('n')) { app.step_through_uses(1) }
   if ui.is_pressed(:char('N')) { app.step_through_uses(-1) }
@@ -92,5 +93,5 @@ fn shortcuts(edit app: App) {
   if ui.is_pressed(:right) { app.go_to_first_call_made() }
   if ui.is_pressed(:char('b'), help: "rules") { app.dialog = :rule_book }
   if ui.is_pressed(:char('?'), help: "help") { app.dialog = :help }
-  quit_key(edit app)
+  if ui.is_pressed(:char('q'), help: "quit") { quit_or_ask(edit app) }
 }
