@@ -2,9 +2,10 @@
 // inputs and result.
 import ./cases { Case }
 import ./faults { Fault }
-import ./halving { Findings, Solution }
+import ./halving { Solution }
 import ./replay { Step }
 import ./routines { Request, Routine }
+import ./suspects { Findings }
 import ./tree { Call, root }
 import ./verdict { Verdict }
 
@@ -133,13 +134,13 @@ pub fn Investigation.calls_named(self, part_of_name: Str) -> List<Size> {
 }
 
 pub fn Investigation.suspect_counts(self, findings: Findings) -> List<Int> {
-  claim if halving.are_true(@case.calls, findings) {
+  claim if suspects.are_true(@case.calls, findings) {
     any at in 0..result.size { result[at] > 0 and @is_guilty(at) }
   }
 
-  counts = halving.suspect_counts(@parents(), findings)
-  proof if halving.are_true(@case.calls, findings) {
-    halving.some_suspect_is_guilty(@case.calls, findings, counts)
+  counts = suspects.suspect_counts(@parents(), findings)
+  proof if suspects.are_true(@case.calls, findings) {
+    suspects.some_suspect_is_guilty(@case.calls, findings, counts)
   }
 
   counts

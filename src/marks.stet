@@ -1,6 +1,6 @@
 // The student's own notes on which results look right and wrong. They may be mistaken, and they
 // have no effect on the verdict.
-import ./halving { Findings }
+import ./suspects { Findings }
 import ./tree { root }
 
 pub table Mark | symbol: Str {
@@ -42,7 +42,7 @@ pub fn Marks.findings(self, parents: [Size?]) -> Findings {
 // Whether the call has a mark that counts for nothing, since her earlier ones had set it aside.
 pub fn Marks.came_too_late(self, parents: [Size?], at: Size) -> Bool {
   place = @entries.find_where(entry => entry.at == at) else return false
-  not halving.is_suspect(parents, follow(parents, @entries[..place]), at)
+  not suspects.is_suspect(parents, follow(parents, @entries[..place]), at)
 }
 
 // A mark counts only if the ones before it left its call a suspect.
@@ -53,7 +53,7 @@ fn follow(parents: [Size?], entries: [Entry]) -> Findings {
 
   latest = entries.last() else return Findings {}
   var findings = follow(parents, entries[..entries.size - 1])
-  if halving.is_suspect(parents, findings, latest.at) {
+  if suspects.is_suspect(parents, findings, latest.at) {
     findings.add(latest.at, latest.mark is :wrong)
   }
 
@@ -67,14 +67,14 @@ pub spec fn Marks.is_one_more_than(self, before: Marks) -> Bool {
 // One more mark leaves no more suspects, since it counts only if its call was one.
 pub proof fn one_more_adds_no_suspects(parents: [Size?], before: Marks, after: Marks) {
   require after.is_one_more_than(before), parents.size > 0
-  require halving.suspect_counts(parents, before.findings(parents)) returns _
-  require halving.suspect_counts(parents, after.findings(parents)) returns _
+  require suspects.suspect_counts(parents, before.findings(parents)) returns _
+  require suspects.suspect_counts(parents, after.findings(parents)) returns _
 
   spec earlier = before.findings(parents)
   spec later = after.findings(parents)
-  spec found = halving.suspect_counts(parents, earlier)
-  spec left = halving.suspect_counts(parents, later)
+  spec found = suspects.suspect_counts(parents, earlier)
+  spec left = suspects.suspect_counts(parents, later)
   claim left.count(count => count > 0) <= found.count(count => count > 0)
 
-  halving.suspects_never_rise(parents, earlier, later, found, left, parents.size)
+  suspects.suspects_never_rise(parents, earlier, later, found, left, parents.size)
 }

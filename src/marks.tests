@@ -30,7 +30,7 @@ test "true marks, in any order, never set aside every guilty call" (
   for pick in picks {
     at = Int(pick) % calls.size
     marks.toggle(at, if calls[at].is_wrong() { :wrong } else { :right })
-    counts = halving.suspect_counts(parents, marks.findings(parents))
+    counts = suspects.suspect_counts(parents, marks.findings(parents))
     expect verdict.guilty_calls(calls).any(guilty => counts[guilty] > 0)
   }
 }

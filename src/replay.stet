@@ -1,6 +1,7 @@
 // Replays the student's openings. The suspects go by the truth, as halving's do, and not by her
 // marks.
-import ./halving { Findings }
+import ./halving
+import ./suspects { Findings }
 import ./tree { Call, Tree, root }
 import ./verdict
 
@@ -62,7 +63,7 @@ pub fn steps(calls: Tree, openings: [Size], answered: [Size]) -> List<Step> {
 }
 
 spec fn has_true_findings(calls: [Call], possible: [Findings]) -> Bool {
-  possible.size > 1 or (possible.size == 1 and halving.are_true(calls, possible[0]))
+  possible.size > 1 or (possible.size == 1 and suspects.are_true(calls, possible[0]))
 }
 
 fn take_step(calls: Tree, edit possible: List<Findings>, at: Size, answer: Bool?) -> Step {
@@ -78,14 +79,18 @@ fn take_step(calls: Tree, edit possible: List<Findings>, at: Size, answer: Bool?
   parents = calls.map(call => call.parent)
   before = known_suspects(parents, possible)
   proof if possible.size == 1 {
-    halving.some_suspect_is_guilty(calls, possible[0], halving.suspect_counts(parents, possible[0]))
+    suspects.some_suspect_is_guilty(
+      calls,
+      possible[0],
+      suspects.suspect_counts(parents, possible[0]),
+    )
   }
 
   // The two ways that a suspect can turn out share no suspects, so there's at most one of these.
-  way = possible.find_where(findings => halving.is_suspect(parents, findings, at))
+  way = possible.find_where(findings => suspects.is_suspect(parents, findings, at))
     else return Step { opened: Split { at, suspects: 0 }, before, after: before, better: none }
 
-  counts = halving.suspect_counts(parents, possible[way])
+  counts = suspects.suspect_counts(parents, possible[way])
   better = better_split(parents, possible[way], counts, at)
   if answer is some(is_wrong) {
     possible[way].add(at, is_wrong)
@@ -97,9 +102,9 @@ fn take_step(calls: Tree, edit possible: List<Findings>, at: Size, answer: Bool?
   }
 
   proof if possible.size == 1 {
-    left = halving.suspect_counts(parents, possible[0])
-    halving.some_suspect_is_guilty(calls, possible[0], left)
-    halving.suspects_never_rise(parents, (old possible)[0], possible[0], counts, left, calls.size)
+    left = suspects.suspect_counts(parents, possible[0])
+    suspects.some_suspect_is_guilty(calls, possible[0], left)
+    suspects.suspects_never_rise(parents, (old possible)[0], possible[0], counts, left, calls.size)
   }
 
   opened = Split { at, suspects: counts[at] }
@@ -108,10 +113,10 @@ fn take_step(calls: Tree, edit possible: List<Findings>, at: Size, answer: Bool?
 
 fn known_suspects(parents: [Size?], possible: [Findings]) -> List<Size>? {
   [findings] = possible else return none
-  suspects(halving.suspect_counts(parents, findings))
+  suspects_in(suspects.suspect_counts(parents, findings))
 }
 
-fn suspects(counts: [Int]) -> List<Size> {
+fn suspects_in(counts: [Int]) -> List<Size> {
   claim every at: Size { result.has(at) == (at < counts.size and counts[at] > 0) }
   claim result.size == counts.count(count => count > 0)
 
