@@ -4,13 +4,13 @@ import ./debrief
 import ./investigation { Investigation, Uses }
 import ./marks { Mark, Marks }
 
-pub type Dialog = accusation | report | debrief | search | rule_book | help
+pub type Dialog = accusation | verdict | debrief | search | rule_book | help
 
 // What she has typed in the search box, and the result that she has chosen.
 pub data Search { text: Text = "", row: Size = 0 }
 
 // The row that she has chosen in the debrief, and the dialog that she opened it from, if any.
-pub data Debrief { row: Size = 0, came_from: Dialog? = none }
+pub data DebriefPlace { row: Size = 0, came_from: Dialog? = none }
 
 pub data App {
   number: CaseNumber,
@@ -20,7 +20,7 @@ pub data App {
   dialog: Dialog? = none,
   is_asked_to_quit: Bool = false,  // The question covers any dialog, which stays open under it.
   search: Search = Search {},
-  debrief: Debrief = Debrief {},
+  debrief_place: DebriefPlace = DebriefPlace {},
 }
 
 pub fn App.new(number: CaseNumber) -> App {
@@ -95,12 +95,12 @@ pub fn App.accuse(edit self) {
   claim @work.openings == old @work.openings and @work.hints == old @work.hints
 
   @work.accuse(@selected)
-  @dialog = :report
+  @dialog = :verdict
 }
 
-// Closes the report, and goes to the call that she convicted, or else to the one that halving
+// Closes the verdict, and goes to the call that she convicted, or else to the one that halving
 // found. Another guilty call's error may never have reached the total.
-pub fn App.review(edit self) {
+pub fn App.close_verdict(edit self) {
   claim @work.outcome is some(reached)
     and @selected
       == if @work.is_guilty(reached.accused) { reached.accused } else { reached.halving.accused }
@@ -109,7 +109,7 @@ pub fn App.review(edit self) {
   claim @work.is_guilty(@selected)
   claim @work == old @work
 
-  outcome = @work.outcome else panic("the report follows an accusation")
+  outcome = @work.outcome else panic("the verdict follows an accusation")
   @go_to(if outcome.verdict is :guilty { outcome.accused } else { outcome.halving.accused })
 }
 
@@ -125,7 +125,7 @@ pub fn App.start_debrief(edit self) {
     @debrief_rows().find_where(row => row.mistaken_mark is not none)
   }
 
-  @debrief = Debrief { row: start else 0, came_from: @dialog }
+  @debrief_place = DebriefPlace { row: start else 0, came_from: @dialog }
   @dialog = :debrief
 }
 

@@ -10,9 +10,9 @@ fn debrief_dialog(edit app: App) {
       ui.spacer()
       ui.label("escape back", style: faint)
     } else {
-      app.debrief.row =
-        ui.list("rows", rows.size, app.debrief.row, row => debrief_row(app.work, rows[row]))
-      chosen = rows[app.debrief.row]
+      app.debrief_place.row =
+        ui.list("rows", rows.size, app.debrief_place.row, row => debrief_row(app.work, rows[row]))
+      chosen = rows[app.debrief_place.row]
 
       // The details take a share of the height, so that a short screen still has room for the list.
       ui.column(height: :percent(25), () => {
@@ -24,7 +24,7 @@ fn debrief_dialog(edit app: App) {
       ui.label("↑↓ choose  enter go there  escape back", style: faint)
     }
 
-    if ui.is_pressed(:escape) { app.dialog = app.debrief.came_from }
+    if ui.is_pressed(:escape) { app.dialog = app.debrief_place.came_from }
   })
 }
 

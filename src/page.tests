@@ -43,7 +43,7 @@ test "c in the verdict moves on by just one case, whether or not the verdict scr
 // The keys that open a dialog, and the ones that it has to show. A new dialog needs a row here.
 table way_in(dialog: Dialog) -> (Text, Str) {
   :help       => ("?", "enter play q quit")
-  :report     => ("ay", "c next case escape see the guilty call d debrief q quit")
+  :verdict    => ("ay", "c next case escape see the guilty call d debrief q quit")
   :accusation => ("a", "y accuse escape keep looking")
   :rule_book  => ("b", "↑↓ scroll escape close")
   :search     => ("/", "↑↓ choose enter go there escape")
@@ -97,7 +97,7 @@ fn expect_scrolls_through(edit player: Player, text: [Text]) {
 
 test "a dialog of text that fits is shown whole, and any other can be read a line at a time" {
   set_time_limit(120s)
-  (dialog, widest) = each((Dialog.help, 76), (Dialog.report, 76), (Dialog.accusation, 50))
+  (dialog, widest) = each((Dialog.help, 76), (Dialog.verdict, 76), (Dialog.accusation, 50))
   columns = each(widths)
   plain = whole(dialog, columns)
   text = above_keys(whole(dialog, min(columns, widest) - 1))  // The scrollbar takes a column.

@@ -78,9 +78,10 @@ test "a student who halves by the screen's counts ties with halving" {
 test "after the verdict, every call is open and there's no second accusation" {
   var player = Player.new(3)
   _ = accuse_row(edit player, 1)
-  review = player.press(escape)
-  expect ui.highlighted_text(review).contains("line_weight ◀")
-  expect call_pane_words(review).contains("1750 g should be 2450 g Calls it made none ◀ This call")
+  afterwards = player.press(escape)
+  expect ui.highlighted_text(afterwards).contains("line_weight ◀")
+  expect call_pane_words(afterwards)
+    .contains("1750 g should be 2450 g Calls it made none ◀ This call")
   expect call_pane_words(player.press("{up}\ray")).contains("Result 800 g is right")
   expect player.app.work.outcome?.accused == 1 and player.app.work.openings.is_empty()
   expect words(player.press("v")).contains("That call is innocent.")
@@ -103,10 +104,10 @@ test "of several guilty calls, any one wins, and it's the one that she's then sh
 test "after a wrong accusation she's shown halving's call, and each guilty call has its ◀" {
   var player = Player.new(1415)
   _ = player.press("ay")
-  review = player.press(escape)
-  expect call_pane_words(review).contains("percent_of · use 4 of 4")
-  expect call_pane_words(review).contains("$3.84 should be $3.86")
-  expect ui.highlighted_text(review).contains("percent_of ◀")
+  afterwards = player.press(escape)
+  expect call_pane_words(afterwards).contains("percent_of · use 4 of 4")
+  expect call_pane_words(afterwards).contains("$3.84 should be $3.86")
+  expect ui.highlighted_text(afterwards).contains("percent_of ◀")
 
   earlier = player.press("N")
   expect call_pane_words(earlier).contains("percent_of · use 3 of 4")
@@ -116,11 +117,12 @@ test "after a wrong accusation she's shown halving's call, and each guilty call 
 test "she's shown halving's call again when she brings the verdict back" {
   var player = Player.new(16)
   _ = player.press("ay")
-  review = call_pane_words(player.press(escape))
-  expect review.contains("percent_of · use 3 of 6") and review.contains("$2.60 should be $2.63")
+  afterwards = call_pane_words(player.press(escape))
+  expect afterwards.contains("percent_of · use 3 of 6")
+    and afterwards.contains("$2.60 should be $2.63")
   expect ui.highlighted_text(player.press(up.repeat(player.app.selected))).contains("checkout")
   _ = player.press("v")
-  expect call_pane_words(player.press(escape)) == review
+  expect call_pane_words(player.press(escape)) == afterwards
 }
 
 fn expected_verdict(calls: [Call], at: Size) -> Text {
@@ -199,7 +201,7 @@ test "in every case, a wrong accusation leads to a guilty call with only wrong c
     var app = App.new(number)
     app.selected = tree.positions(calls, call => not is_wrong(call))[0]
     app.accuse()
-    app.review()
+    app.close_verdict()
     expect app.selected == halving.solve(calls).accused and is_guilty(calls, app.selected)
 
     var at = app.selected

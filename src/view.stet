@@ -11,7 +11,16 @@ import ./routines { Routine }
 import ./tree { root }
 import ./wording
 
-part tree_pane, call_pane, results, search_dialog, report, debrief_dialog, guides, quit, page
+part tree_pane
+part call_pane
+part results
+part search_dialog
+part accusation_dialog
+part verdict_dialog
+part debrief_dialog
+part guides
+part quit
+part page
 
 const strong = Style { bold: true }
 const faint = Style { dim: true }
@@ -35,7 +44,7 @@ pub fn show(edit app: App) {
     some(:search) => search_dialog(edit app)
     some(:rule_book) => rule_book_dialog(edit app)
     some(:help) => help_dialog(edit app)
-    some(:report) => report_dialog(edit app)
+    some(:verdict) => verdict_dialog(edit app)
     some(:debrief) => debrief_dialog(edit app)
   }
 
@@ -80,7 +89,7 @@ fn shortcuts(edit app: App) {
     if ui.is_pressed(:char('a'), help: "accuse") { app.dialog = :accusation }
   } else {
     if ui.is_pressed(:char('c'), help: "next case") { app.next_case() }
-    if ui.is_pressed(:char('v'), help: "verdict") { app.dialog = :report }
+    if ui.is_pressed(:char('v'), help: "verdict") { app.dialog = :verdict }
   }
 
   // Until she accuses, the footer has no room for this key.

@@ -1,33 +1,12 @@
-// Making an accusation, and the report on it.
+// The verdict on her accusation, and how she compares with halving.
 part of view
 
-fn accusation_dialog(edit app: App) {
-  title = "Accuse this call of {app.work.routine(app.selected).name}?"
-  page(edit app, "accuse", title, :fixed(50), accusation_text, accusation_keys)
-}
-
-fn accusation_text(app: App) {
-  ui.text("You're right if it returned a wrong result although all the calls it made were right.")
-  closed = app.work.closed_proof(app.selected).size
-  if closed > 0 {
-    subject = closed.with_noun("call of its proof is", "calls of its proof are")
-    ui.text("{subject} closed.", style: strong)
-  }
-
-  ui.text("You get one accusation for each case.")
-}
-
-fn accusation_keys(edit app: App, edit keys: PageKeys) {
-  if keys.is_pressed(:char('y'), "accuse") { app.accuse() }
-  if keys.is_pressed(:escape, "keep looking") or ui.is_pressed(:char('n')) { app.dialog = none }
-}
-
-fn report_dialog(edit app: App) {
-  page(edit app, "report", "Verdict", :fixed(76), verdict_text, verdict_keys)
+fn verdict_dialog(edit app: App) {
+  page(edit app, "verdict", "Verdict", :fixed(76), verdict_text, verdict_keys)
 }
 
 fn verdict_text(app: App) {
-  outcome = app.work.outcome else panic("the report follows an accusation")
+  outcome = app.work.outcome else panic("the verdict follows an accusation")
   ui.column(() => ruling(app.work, outcome))
   ui.text("The faulty routine was {outcome.fault.routine.name}. It {outcome.fault.story}")
   comparison(app.work, outcome)
@@ -35,7 +14,7 @@ fn verdict_text(app: App) {
 
 fn verdict_keys(edit app: App, edit keys: PageKeys) {
   if keys.is_pressed(:char('c'), "next case") { app.next_case() }
-  if keys.is_pressed(:escape, "see the guilty call") { app.review() }
+  if keys.is_pressed(:escape, "see the guilty call") { app.close_verdict() }
   if keys.is_pressed(:char('d'), "debrief") { app.start_debrief() }
   if keys.is_pressed(:char('q'), "quit") { quit_or_ask(edit app) }
 }
