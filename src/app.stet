@@ -122,7 +122,7 @@ pub fn App.start_debrief(edit self) {
   start = if @work.outcome is none {
     Size.of(@work.openings.size - 1)
   } else {
-    @debrief_rows().find_where(row => row.mistaken_mark is not none)
+    @debrief_rows().find_where(row => row.has_mistaken_mark())
   }
 
   @debrief_place = DebriefPlace { row: start else 0, came_from: @dialog }

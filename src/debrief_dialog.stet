@@ -30,10 +30,10 @@ fn debrief_dialog(edit app: App) {
 
 fn debrief_heading(work: Investigation, rows: [Row]) -> Text {
   counts = [
-    rows.count(row => row.step is not none).with_noun("opening", "openings"),
-    "{rows.count(row => row.step is some(step) and step.is_spare())} spare",
-    rows.count(row => row.mistaken_mark is not none).with_noun("mistaken mark", "mistaken marks"),
-    rows.count(row => row.has_hint).with_noun("hint", "hints"),
+    rows.count(row => row.kind is not :not_opened).with_noun("opening", "openings"),
+    "{rows.count(row => row.kind is :spare(_))} spare",
+    rows.count(row => row.has_mistaken_mark()).with_noun("mistaken mark", "mistaken marks"),
+    rows.count(row => row.notes() is some(notes) and notes.has_hint).with_noun("hint", "hints"),
   ].join(", ")
 
   // A count of 0 mistaken marks mustn't seem to vouch for marks that weren't checked.
@@ -46,31 +46,29 @@ fn debrief_row(work: Investigation, row: Row) {
   ui.row(gap: 2, () => {
     ui.label(name_and_use(work, row.at), width: :fixed(15))
     ui.label(result_text(sight), align: :right, width: :fixed(7))
-    if row.step is some(step) {
-      correctness = sight.correctness()
-      ui.label(
-        correctness_word(correctness),
-        style: correctness_style(correctness),
-        width: :fixed(5),
-      )
-      change = if step.is_spare() { "spare" } else { suspects_change(row) }
-      ui.label(change, align: :right, width: :fixed(7))
-    } else {
-      ui.label("not opened")
-    }
-
-    if row.has_hint { ui.label("hint") }
-    if row.mistaken_mark is some(mark) { ui.label("marked {mark.name}", style: bad) }
-    if row.present_mark is some(mark) {
-      ui.label(mark.symbol, style: if mark is :right { good } else { bad })
+    match row.kind {
+      :spare(notes) => opening_columns(sight, "spare", notes)
+      :split(notes, split) =>
+        opening_columns(sight, arrow(split.before.size, split.count_after()), notes)
+      :unsure(notes, count_before) => opening_columns(sight, arrow(count_before, none), notes)
+      :not_opened => ui.label("not opened")
     }
   })
 }
 
-fn suspects_change(row: Row) -> Text {
-  [row.count_before, row.count_after]
-    .map(count => count.map(known => "{known}") else "?")
-    .join(" → ")
+fn opening_columns(sight: Sight, effect: Str, notes: Notes) {
+  correctness = sight.correctness()
+  ui.label(correctness_word(correctness), style: correctness_style(correctness), width: :fixed(5))
+  ui.label(effect, align: :right, width: :fixed(7))
+  if notes.has_hint { ui.label("hint") }
+  if notes.mistaken_mark is some(mark) { ui.label("marked {mark.name}", style: bad) }
+  if notes.present_mark is some(mark) {
+    ui.label(mark.symbol, style: if mark is :right { good } else { bad })
+  }
+}
+
+fn arrow(count_before: Int?, count_after: Int?) -> Text {
+  [count_before, count_after].map(count => count.map(known => "{known}") else "?").join(" → ")
 }
 
 fn row_details(work: Investigation, row: Row) {
@@ -81,14 +79,18 @@ fn row_details(work: Investigation, row: Row) {
 
   if correction(sight) is some(due) { ui.text("Its result should be {due}.", style: bad) }
 
-  step = row.step else return ui.text("It's part of your accusation's proof, and it was closed.")
-  if step.is_spare() { return ui.text("Your earlier openings had set it aside.") }
+  match row.kind {
+    :spare(_) => ui.text("Your earlier openings had set it aside.")
+    :split(_, split) => split_details(work, split)
+    :unsure(_, _) => ui.text("Whether it was a suspect depends on an earlier opening with no hint.")
+    :not_opened => ui.text("It's part of your accusation's proof, and it was closed.")
+  }
+}
 
-  before = step.before
-    else return ui.text("Whether it was a suspect depends on an earlier opening with no hint.")
-  ui.text("It had {step.opened.suspects} of the {before.size} suspects at or under it.")
-  better = step.better else return ui.text("No split was more even.")
-  ui.text("Halving would have opened {name_and_use(work, better.at)}, with {better.suspects}.")
+fn split_details(work: Investigation, split: Split) {
+  ui.text("It had {split.at_or_under} of the {split.before.size} suspects at or under it.")
+  better = split.better else return ui.text("No split was more even.")
+  ui.text("Halving would have opened {name_and_use(work, better.at)}, with {better.at_or_under}.")
 }
 
 fn name_and_use(work: Investigation, at: Size) -> Text {

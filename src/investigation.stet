@@ -195,11 +195,11 @@ pub fn Investigation.closed_proof(self, at: Size) -> List<Size> {
 // Replays her openings, by just the right results that she has been shown.
 pub fn Investigation.steps(self) -> List<Step> {
   // The debrief's steps are her openings. Each leaves a guilty suspect, and no more than it found.
-  claim result.map(step => step.opened.at) == @openings and replay.is_sound(@case.calls, result)
+  claim result.map(step => step.at) == @openings and replay.is_sound(@case.calls, result)
 
   // Nothing is held back once she has accused, or if she took a hint for each.
   claim if @outcome is not none or @openings.all(at => @hints.has(at)) {
-    result.all(step => step.after is not none)
+    result.all(step => step.after() is not none)
   }
 
   replay.steps(@case.calls, @openings, answered: @openings.filter(at => @is_answered(at)))

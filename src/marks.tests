@@ -57,7 +57,7 @@ test "in every case, marking each opening truly leaves the suspects that the fin
     }
 
     app.accuse()
-    expect app.work.steps().filter_map(step => step.after) == shown
+    expect app.work.steps().filter_map(step => step.after()) == shown
   }
 }
 

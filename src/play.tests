@@ -1,4 +1,4 @@
-// Plays generated games on the screen, and on a plain model of the rules in NOTES.md. After each
+// Plays generated games on the screen, and on a plain model of the game's rules. After each
 // move, the two have to agree on what she has paid, on what's left to suspect and on each row of
 // the debrief. At the end, they have to agree on what she proved, and on the debrief again.
 import random
@@ -122,23 +122,27 @@ fn Game.debrief_row(self, at: Size, step: Step?, edit shown: Text) -> (Text, Tex
     )
 
   row.add(if @is_judged(at) { " {@truth(at).name}" } else { " ?" })
-  under = taken.opened.suspects
-  if under == 0 {
-    row.add(" spare")
-    details.add("Your earlier openings had set it aside.")
-  } else if taken.before is some(before) {
-    after = taken.after?.size else if under == before.size - under { under } else { none }
-    shown = after.map(count => "{count}") else "?"
-    row.add(" {before.size} → {shown}")
-    details.add("It had {under} of the {before.size} suspects at or under it. ")
-    details.add(match taken.better {
-      some(better) => "Halving would have opened {@title(better.at)}, with {better.suspects}."
-      none => "No split was more even."
-    })
-  } else {
-    row.add(" {shown} → ?")
-    shown = "?"
-    details.add("Whether it was a suspect depends on an earlier opening with no hint.")
+  match taken.effect {
+    :spare(_) => {
+      row.add(" spare")
+      details.add("Your earlier openings had set it aside.")
+    }
+    :split(split) => {
+      (total, under) = (split.before.size, split.at_or_under)
+      after = split.after?.size else if under == total - under { under } else { none }
+      shown = after.map(count => "{count}") else "?"
+      row.add(" {total} → {shown}")
+      details.add("It had {under} of the {total} suspects at or under it. ")
+      details.add(match split.better {
+        some(better) => "Halving would have opened {@title(better.at)}, with {better.at_or_under}."
+        none => "No split was more even."
+      })
+    }
+    :unsure => {
+      row.add(" {shown} → ?")
+      shown = "?"
+      details.add("Whether it was a suspect depends on an earlier opening with no hint.")
+    }
   }
 
   if @hinted.has(at) { row.add(" hint") }
@@ -174,11 +178,11 @@ fn expect_debrief_agrees(player: Player, game: Game, not_opened: [Size]) {
   openings = game.opened.keys()
   steps = plain_steps(game.calls, openings, openings.filter(at => game.is_judged(at)))
   var last_count = "{game.calls.size}"
-  rows = steps.map(step => game.debrief_row(step.opened.at, step, edit last_count))
+  rows = steps.map(step => game.debrief_row(step.at, step, edit last_count))
     + not_opened.map(at => game.debrief_row(at, none, edit last_count))
 
   frame = looking.press("d")
-  spare = steps.count(step => step.opened.suspects == 0)
+  spare = steps.count(step => step.effect is :spare(_))
   mistakes =
     openings.count(at => game.is_misjudged(at)).with_noun("mistaken mark", "mistaken marks")
   hints = game.hinted.size.with_noun("hint", "hints")

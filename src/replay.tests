@@ -13,7 +13,7 @@ fn expect_sound_replay(calls: Tree, edit rng: random.Rng) {
 
   guilty = verdict.guilty_calls(calls)
   for step in taken {
-    (some(before), some(after)) = (step.before, step.after) else panic("every call is answered")
+    (some(before), some(after)) = (step.before(), step.after()) else panic("every call is answered")
     expect after.any(at => guilty.has(at)) and after.size <= before.size
   }
 }
@@ -30,11 +30,13 @@ fn expect_discreet_replay(calls: Tree, edit rng: random.Rng) {
   // The accusation never takes back what it said.
   for place, final in steps(calls, openings, openings) {
     step = taken[place]
-    if step.is_spare() { expect final.is_spare() }
-    if step.before is not none { expect Step { ..step, after: final.after } == final }
-    if step.after is not none { expect step == final }
-    if step.before?.size == 2 * step.opened.suspects {
-      expect final.after?.size == step.opened.suspects
+    if step.effect is :spare(_) { expect final.effect is :spare(_) }
+    if step.after() is not none { expect step == final }
+    if step.effect is :split(split) {
+      expect final == Step { ..step, effect: :split(Split { ..split, after: final.after() }) }
+      if split.before.size == 2 * split.at_or_under {
+        expect final.after()?.size == split.at_or_under
+      }
     }
   }
 
@@ -81,17 +83,17 @@ test "in every case, halving's own openings have its counts, and no split is mor
     openings = halving.solve(calls).openings
     opened = openings.map(opening => opening.at)
     taken = steps(calls, opened, opened)
-    expect taken.filter_map(step => step.after?.size)
+    expect taken.filter_map(step => step.after()?.size)
       == openings.map(opening => opening.suspects_left)
-    expect taken.all(step => not step.is_spare() and step.better is none)
+    expect taken.all(step => step.effect is :split(split) and split.better is none)
   }
 }
 
 test "a wrong call under a right one is spare if it's opened second, and followed if it's first" {
   calls: Tree = [made_up_call(none, true), made_up_call(0, false), made_up_call(1, true)]
-  expect steps(calls, [1, 2], [1, 2]).map(step => (step.is_spare(), step.after))
+  expect steps(calls, [1, 2], [1, 2]).map(step => (step.effect is :spare(_), step.after()))
     == [(false, [0]), (true, [0])]
-  expect steps(calls, [2, 1], [1, 2]).map(step => (step.is_spare(), step.after))
+  expect steps(calls, [2, 1], [1, 2]).map(step => (step.effect is :spare(_), step.after()))
     == [(false, [2]), (true, [2])]
 }
 
@@ -103,6 +105,6 @@ test "after a suspect with no answer, an opening is spare only if it would be ei
     made_up_call(2, false),
   ]
   taken = steps(calls, [1, 2, 3], [2])
-  expect taken[0].before == [0, 1, 2, 3] and taken.all(step => step.after is none)
-  expect taken.map(step => step.is_spare()) == [false, false, true]
+  expect taken[0].before() == [0, 1, 2, 3] and taken.all(step => step.after() is none)
+  expect taken.map(step => step.effect is :spare(_)) == [false, false, true]
 }

@@ -3,10 +3,10 @@ import bytes
 import extra/term_ui as ui
 import extra/tui { Run, Style }
 import ./app { App, Suspects }
-import ./debrief { Row }
+import ./debrief { Notes, Row }
 import ./halving { Opening }
 import ./investigation { Correctness, Investigation, Outcome, Sight, Standing }
-import ./replay { Step }
+import ./replay { Split }
 import ./routines { Routine }
 import ./tree { root }
 import ./wording

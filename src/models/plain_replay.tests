@@ -1,5 +1,5 @@
 // A plain version of the debrief's steps. It takes only its types from replay.stet.
-import ../replay { Split, Step }
+import ../replay { BetterSplit, Effect, Split, Step }
 import ../tree { Call }
 import ./plain_calls { is_within }
 
@@ -9,21 +9,28 @@ pub fn plain_steps(calls: [Call], openings: [Size], answered: [Size]) -> List<St
   var lists: List<List<Size>> = [List.filled_by(calls.size, at => Size(at))], taken = List<Step>()
   for at in openings {
     was_wrong = calls[at].result != calls[at].right_result
-    var next = List<List<Size>>(), opened = Split { at, suspects: 0 }, better: Split? = none
+    var next = List<List<Size>>()
     for left in lists {
       if not left.has(at) {
         next.push_unique(left)
         continue
       }
 
-      (opened, better) = plain_splits(calls, left, at)
       for answer in [true, false] {
         if answered.has(at) and answer != was_wrong { continue }
         next.push_unique(left.filter(suspect => is_within(calls, suspect, at) == answer))
       }
     }
 
-    taken.push(Step { opened, before: only_one(lists), after: only_one(next), better })
+    effect: Effect = if not lists.any(left => left.has(at)) {
+      :spare(only_one(lists))
+    } else if only_one(lists) is some(before) {
+      :split(plain_split(calls, before, at, after: only_one(next)))
+    } else {
+      :unsure
+    }
+
+    taken.push(Step { at, effect })
     lists = next
   }
 
@@ -34,18 +41,19 @@ fn only_one(lists: [List<Size>]) -> List<Size>? {
   if lists.size == 1 { lists[0] } else { none }
 }
 
-// Returns her split of the suspects, and the most even one if that's better.
-fn plain_splits(calls: [Call], left: [Size], at: Size) -> (Split, Split?) {
-  splits = left.map(top => Split {
-    at: top,
-    suspects: left.count(suspect => is_within(calls, suspect, top)),
-  })
-
-  opened = splits.first_where(split => split.at == at) else panic("it's a suspect")
-  better = splits
-    .filter(split => larger_side(split, left.size) < larger_side(opened, left.size))
-    .min_by(split => larger_side(split, left.size))
-  (opened, better)
+// Tries every other suspect, for the most even split that's better than hers.
+fn plain_split(calls: [Call], before: [Size], at: Size, after: List<Size>?) -> Split {
+  at_or_under = before.count(suspect => is_within(calls, suspect, at))
+  better = before
+    .map(top => BetterSplit {
+      at: top,
+      at_or_under: before.count(suspect => is_within(calls, suspect, top)),
+    })
+    .filter(
+      other => larger_side(other.at_or_under, before.size) < larger_side(at_or_under, before.size)
+    )
+    .min_by(other => larger_side(other.at_or_under, before.size))
+  Split { before, at_or_under, better, after }
 }
 
-fn larger_side(split: Split, total: Int) -> Int { max(split.suspects, total - split.suspects) }
+fn larger_side(count: Int, total: Int) -> Int { max(count, total - count) }
