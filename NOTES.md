@@ -33,14 +33,14 @@
   them is right, even one whose error never reached the total.
 - A closed call shows only its name and its place. The checkout starts open, with its right total,
   and is free for both the student and halving.
-- She gets one accusation for each case, and may accuse a closed call. If any of a call's proof is
-  closed, the question before the accusation says how many calls, whether or not it's guilty.
+- She may accuse a closed call. If any of a call's proof is closed, the question before the
+  accusation says how many calls, whether or not it's guilty.
 - A right accusation that she hadn't proved gets "You found it." and both counts, and then "You
   hadn't proved it.", whichever count is lower. Marks and hints make no difference to a proof, and
   the verdict reports her hints.
 - After the accusation, every call shows its right result, and every guilty call has a ◀.
-- Halving never misjudges a result. It opens the call with nearest to half of the suspects at or
-  under it, or the earlier of two that are as near, until one suspect is left.
+- Halving never misjudges a result. Of two splits that are as even it takes the earlier call, and it
+  stops when one suspect is left.
 - The next case is the next number, with a clean record, and case 1 follows 9,999. Nothing is saved
   between runs.
 
@@ -52,12 +52,11 @@
   inputs under that row, indented. ↑ and ↓ move by a whole use, and the chosen one is wholly in view.
 
 ### Marks
-- Only an open call can be marked, and marks are taken on trust. Marking a suspect wrong leaves only
-  the suspects at or under it, and marking one right removes those.
+- Marks are taken on trust, and count in the order that she made them. One on a call that her earlier
+  marks had set aside shows as usual, but changes no suspects. Until she accuses, that call's pane
+  starts with "Your earlier marks had set it aside."
 - The same key rubs a mark out. It's then as if she had never made it, so a later one may count. A
   mark that she changes, or makes again, is her latest.
-- A mark that counts for nothing shows as usual. Until she accuses, its call's pane starts with
-  "Your earlier marks had set it aside."
 - Nothing that she reads says that marks rule a call out. Any closed call that isn't a suspect, even
   one above the call that she marked wrong, has no count, and says "Your marks set it aside. If
   they're true, a guilty call is among the suspects that are left."
@@ -72,9 +71,8 @@
 - Each opening has a row, in her order: the function, its use if there are several, its result,
   "right" or "wrong", and the suspects before and after. Then come "hint" if she took one, "marked
   right" or "marked wrong" if a judged call's mark is mistaken, and until she accuses, her ✓ or ✗.
-- Its suspects go by the truth, whatever she marked, and every call starts as one. Opening a call
-  that's no longer a suspect changes nothing, even if it's wrong. Its row says "spare" in place of
-  the suspects, and it still counts as an opening, and towards a proof.
+- Its suspects go by the truth, whatever she marked. A spare opening changes none, even if its call
+  is wrong. Its row says "spare" in their place, and it still counts, also towards a proof.
 - After a suspect with no hint, a row is spare only if it would be however such calls turn out. Any
   other ends with "?", and starts with what the last row that isn't spare ended with.
 - After a right accusation, it ends with a "not opened" row for each closed call of the proof, in
