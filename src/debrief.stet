@@ -11,7 +11,7 @@ pub type Kind =
   // She opened a suspect. The row's counts and its details both come from the split.
   | split(Notes, Split)
   // She opened a call that may have been a suspect, depending on an earlier opening with no hint.
-  // The row starts with the last count that was shown, which only an even split leaves it.
+  // The row has a count to start with only if the last one that isn't spare was an even split.
   | unsure(Notes, count_before: Int?)
   // She never opened this call, which is in the proof of her right accusation.
   | not_opened

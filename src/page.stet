@@ -56,8 +56,7 @@ fn whole_page(text: fn()) {
 
 // Returns the rows that a whole page takes, up to the screen's height. The library tells a size
 // only to something that it has laid out, so this lays out a copy of the page, which the dialog
-// then covers. The copy has no handlers, but `ui.key_help` lists the open dialog's keys wherever it
-// is.
+// then covers. The copy needs no handlers, since any `ui.key_help` lists the open dialog's keys.
 fn rows_needed(width: ui.Length, text: fn()) -> Int {
   var needed = 0
   ui.overlay(:center, width: width, () => ui.with_size(height: :fit, (_, rows) => {

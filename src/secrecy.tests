@@ -17,6 +17,7 @@ fn expect_twin_looks_the_same(number: CaseNumber, size: (Int, Int), scene: fn(ed
     Investigation.new(cases.disguised(Case.numbered(number), work.openings, work.hints, edit rng))
   seen = watch(edit twin, scene)
 
+  expect not expected.is_empty() and seen.size == expected.size
   for at, glimpse in expected {
     for row, runs in glimpse.rows { expect runs == seen[at].rows[row] }
     expect glimpse == seen[at]
